@@ -1,0 +1,63 @@
+// How many strangers have to be screened. Each one is checked for every group at once, so the
+// groups share one pool, and the hardest to find sets its size.
+import ./study { Group, Study }
+
+// A frequency's units are hundredths of a percent, so this many of them are everybody.
+pub const everybody = 10_000
+
+// The most that a study can need is its largest target at the lowest frequency.
+pub type People = Int where 1 <= it <= study.max_responses * everybody
+
+// Whether this many strangers are expected to include the group's whole target.
+pub spec fn fills_group(people: Int, group: Group) -> Bool {
+  people * group.frequency.units >= group.target * 10_000
+}
+
+pub spec fn fills_study(people: Int, study: Study) -> Bool {
+  people >= study.responses and every group in study.groups { fills_group(people, group) }
+}
+
+// Returns the fewest strangers that fill the group, or none if no number would.
+pub fn people_to_fill(group: Group) -> People? {
+  claim (result is none) == (group.frequency == 0)
+  claim if result is some(people) {
+    fills_group(people, group) and not fills_group(people - 1, group) and people >= group.target
+  }
+
+  if group.frequency == 0 { return none }
+  (group.target * everybody).ceil_div(group.frequency.units)
+}
+
+// Returns the fewest strangers that fill the whole study, or none if no number would.
+pub fn pool(study: Study) -> People? {
+  claim (result is none) == any group in study.groups { group.frequency == 0 }
+  claim if result is some(people) {
+    fills_study(people, study) and not fills_study(people - 1, study)
+  }
+
+  var people: People = study.responses
+  for group in study.groups { people = max(people, try people_to_fill(group)) }
+
+  people
+}
+
+// Returns the groups that would fall short if the pool had one person fewer. Several may tie. There
+// are none if the pool is no larger than the number of responses, since no target then adds to it.
+pub fn bottlenecks(study: Study) -> List<Group> {
+  claim if pool(study) is some(people) and people > study.responses {
+    not result.is_empty()
+      and result == study.groups.filter(group => not fills_group(people - 1, group))
+  } else {
+    result.is_empty()
+  }
+
+  people = pool(study) else return []
+  if people == study.responses { return [] }
+  study.groups.filter(group => people_to_fill(group) == people)
+}
+
+// Nobody is screened twice: a group that the pool already fills adds no one to it.
+pub proof fn an_easier_group_is_screened_for_free(before: Study, after: Study, added: Group) {
+  require after.responses == before.responses and after.groups == before.groups + [added]
+  claim if pool(before) is some(people) and fills_group(people, added) { pool(after) == people }
+}
