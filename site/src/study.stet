@@ -1,6 +1,10 @@
 // What the analyst asks for. Everything else on the page is worked out from a Study.
 
+// These limits are far past any survey that's bought from a panel, and keep every sum exact.
 pub const max_responses = 100_000
+pub const max_blocks = 40
+pub const max_questions = 200
+pub const max_rate = 1000
 
 // The page has a color for each of this many groups.
 pub const max_groups = 12
@@ -9,13 +13,52 @@ pub type Headcount = Int where 1 <= it <= max_responses
 pub type Percent = Decimal(2)
 pub type Frequency = Percent where 0 <= it <= 100
 pub type GroupId = Int where 0 <= it < max_groups
+pub type BlockId = Int where 0 <= it < max_blocks
+pub type QuestionCount = Int where 1 <= it <= max_questions
+pub type Usd = Decimal(2)
+pub type Rate = Usd where 0 <= it.units <= max_rate * 100
 
 // `target` of the responses have to come from this group, which is `frequency` of the population.
 pub data Group { key id: GroupId, name: Text, target: Headcount, frequency: Frequency }
 
-pub type Groups = List<Group> where it.size <= max_groups
+// Every respondent is in one segment. The general sample has the responses that no group reserves.
+pub type Segment = group(GroupId) | general
 
-pub data Study { responses: Headcount, groups: Groups = [] }
+pub type Audience = everyone | only(List<Segment>)
+
+pub table QuestionKind | label: Str        | seconds: u8 {
+  yes_no               | "Yes or no"       | 5
+  choice               | "Multiple choice" | 10
+  rating               | "Rating scale"    | 15
+  ranking              | "Ranking"         | 30
+  written              | "Written answer"  | 60
+}
+
+pub data Block {
+  key id: BlockId,
+  name: Text,
+  questions: QuestionCount,
+  kind: QuestionKind,
+  audience: Audience = :everyone,
+}
+
+pub data Rates {
+  screening: Rate = 0.40,  // For each person approached.
+  hourly_reward: Rate = 18,
+  minimum_reward: Rate = 1,
+  setup: Rate = 12,  // For each question.
+}
+
+pub type Groups = List<Group> where it.size <= max_groups
+pub type Blocks = List<Block> where it.size <= max_blocks
+
+pub data Study {
+  title: Text = "",
+  responses: Headcount,
+  groups: Groups = [],
+  blocks: Blocks = [],
+  rates: Rates = Rates {},
+}
 
 // How many of the responses are set aside for groups.
 pub fn Study.reserved(self) -> Int { @groups.sum(group => group.target) }
