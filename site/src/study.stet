@@ -62,3 +62,7 @@ pub data Study {
 
 // How many of the responses are set aside for groups.
 pub fn Study.reserved(self) -> Int { @groups.sum(group => group.target) }
+
+// The size of the general sample. It's negative if the groups reserve more responses than there
+// are.
+pub fn Study.unreserved(self) -> Int { @responses - @reserved() }
