@@ -66,3 +66,21 @@ pub fn Study.reserved(self) -> Int { @groups.sum(group => group.target) }
 // The size of the general sample. It's negative if the groups reserve more responses than there
 // are.
 pub fn Study.unreserved(self) -> Int { @responses - @reserved() }
+
+pub fn Group.label(self) -> Text {
+  if @name.is_blank() { "Group {@id + 1}" } else { @name.trim() }
+}
+
+pub fn Study.label_of(self, segment: Segment) -> Text {
+  :group(id) = segment else return "General sample"
+  group = @groups.first_where(other => other.id == id) else panic("the group is in the study")
+  group.label()
+}
+
+// Names the segment in a row's id or a class.
+pub fn Segment.slug(self) -> Text {
+  match self {
+    :group(id) => "{id}"
+    :general => "general"
+  }
+}

@@ -1,0 +1,24 @@
+main {
+  display: grid;
+  grid-template-columns: minmax(0, 1fr);
+  align-items: start;
+  gap: 1.25rem;
+  max-width: 86rem;
+  margin: 0 auto;
+  padding: 1.25rem clamp(0.6rem, 2vw, 1.5rem) 3rem;
+}
+
+.work { display: grid; grid-template-columns: minmax(0, 1fr); gap: 1.25rem }
+
+@media screen and (width >= 68rem) {
+  main { grid-template-columns: minmax(0, 1fr) 27rem }
+
+  .side {
+    position: sticky;
+    top: calc(var(--bar-height) + 1.25rem);
+    max-height: calc(100dvh - var(--bar-height) - 2rem);
+    border-radius: 14px;
+    overflow-y: auto;
+    scrollbar-width: thin;
+  }
+}

@@ -1,0 +1,18 @@
+aside {
+  gap: 0.75rem;
+  outline: none;
+  box-shadow: 0 12px 32px -18px rgb(60 35 10 / 35%);
+}
+
+.total {
+  display: flex;
+  flex-wrap: wrap;
+  align-items: center;
+  justify-content: space-between;
+  gap: 0 0.5rem;
+  padding-top: 0.75rem;
+  border-top: 3px double var(--foreground);
+}
+
+.total small { display: block; color: var(--muted-foreground) }
+.total output { font: 600 2.1rem/1.1 var(--font-heading) }

@@ -1,0 +1,53 @@
+// The itemized quote.
+import extra/data_table
+import ../current
+import ../line_items
+import ../quote { Quote }
+import ../words
+
+pub view Receipt() {
+  <aside id="quote" class="panel" aria-label="Quote" tabindex="-1">
+    <h2>"Quote"</h2>
+    if current.priced is some(priced) {
+      <Lines/>
+      <Total priced={priced}/>
+    }
+  </aside>
+}
+
+view Lines() {
+  live columns = [
+    data_table.column("name", "Item", sortable: false, cell_class: "wrap"),
+    data_table.column("quantity", "Count × price", sortable: false),
+    data_table.column("amount", "Amount", sortable: false),
+  ]
+  live items = line_items.of(current.study)
+  live table = data_table.table(@items, item => item.id, @columns)
+
+  <data_table.Table table={@table} label="Itemized quote" cards={false} class="ledger">
+    view cell(item, field) {
+      match field {
+        "name" => "{item.name}"
+        "quantity" => <span class="muted">
+          "{item.quantity.with_commas()} × {words.money(item.unit_price)}"
+        </span>
+        else => "{words.money(item.amount)}"
+      }
+    }
+  </data_table.Table>
+}
+
+view Total(priced: Quote) {
+  live responses = current.study.responses
+  live average = priced.total.div(@responses, :half_up)
+
+  <div class="total">
+    <div>
+      <b>"Total"</b>
+      <small id="average">
+        "{@responses.with_noun("response")}, about {words.money(@average)} each"
+      </small>
+    </div>
+    <output id="total" aria-label="Total">{words.money(priced.total)}</output>
+  </div>
+}
