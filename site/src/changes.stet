@@ -1,0 +1,50 @@
+// Every way in which the analyst can change a study.
+import ./study { Frequency, Group, GroupId, Headcount, Study }
+
+pub type GroupChange = name(Text) | target(Headcount) | frequency(Frequency)
+
+pub type Change =
+  | responses(Headcount)
+  | add_group
+  | group(GroupId, GroupChange)
+  | remove_group(GroupId)
+
+// A change to a row that has gone does nothing.
+pub fn apply(edit study: Study, change: Change) {
+  match change {
+    :responses(count) => study.responses = count
+    :add_group => add_group(edit study)
+    :group(id, part) => if edit study.groups.first_where(it => it.id == id) is some(group) {
+      change_group(edit group, part)
+    }
+    :remove_group(id) => remove_group(edit study, id)
+  }
+}
+
+fn lowest_unused(ids: [Int]) -> Int {
+  var id = 0
+  while ids.has(id) { id += 1 }
+  id
+}
+
+// The new group's target comes out of the general sample, so it's no larger than that if it can be.
+fn add_group(edit study: Study) {
+  id = GroupId.of(lowest_unused(study.groups.map(group => Int(group.id)))) else return
+  study.groups.push(Group { id, name: "", target: study.unreserved().clamp(1, 50), frequency: 5 })
+}
+
+fn change_group(edit group: Group, change: GroupChange) {
+  match change {
+    :name(name) => group.name = name
+    :target(target) => group.target = target
+    :frequency(frequency) => group.frequency = frequency
+  }
+}
+
+// Its id will be used again, so it has to leave every audience too.
+fn remove_group(edit study: Study, id: GroupId) {
+  study.groups.retain(group => group.id != id)
+  for edit block in study.blocks {
+    if edit block.audience is :only(segments) { segments.retain(segment => segment != :group(id)) }
+  }
+}

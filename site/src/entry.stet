@@ -1,0 +1,32 @@
+// Reads numbers as people type them, such as "1,000", "0.5%" and "$12".
+import ./study { Frequency, Headcount, Percent, QuestionCount, Rate, Usd }
+
+// A comma is only taken between thousands, so that "1,5" is never read as 15.
+fn plain_digits(typed: Str) -> Text? {
+  text = typed.trim()
+  digits = text.replace(",", "")
+  if digits == text { return digits }
+  if digits.with_commas() == text and not text.starts_with("0") { digits } else { none }
+}
+
+pub fn headcount(typed: Str) -> Headcount? { Headcount.of(try (try plain_digits(typed)).to_int()) }
+
+pub fn questions(typed: Str) -> QuestionCount? { QuestionCount.of(try typed.trim().to_int()) }
+
+pub fn frequency(typed: Str) -> Frequency? {
+  number = typed.trim().strip_suffix("%") else typed
+  Frequency.of(try Percent.read(number.trim()))
+}
+
+pub fn rate(typed: Str) -> Rate? {
+  number = typed.trim().strip_prefix("$") else typed
+  Rate.of(try Usd.read(try plain_digits(number)))
+}
+
+expect headcount(each("1000", " 1,000 ")) == 1000
+expect headcount(each("", "0", "-5", "1,5", "0,500", "2.5", "100001", "many")) is none
+expect frequency(each("0.5", ".5", "0.50 %")) == 0.5
+expect frequency(each("", "%", "-1", "100.01", "0.001", "0,5")) is none
+expect rate(each("$12", "12.00")) == 12
+expect rate(each("$", "-1", "0.005", "1,000.01")) is none
+expect questions("200") == 200 and questions("201") is none
