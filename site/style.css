@@ -64,3 +64,15 @@ html, body { background: var(--paper) }
 .ledger :is(th, td) { height: auto; padding: 0.45rem 0.35rem; background: none; font-size: 0.84rem }
 .ledger :is(th, td):first-child { min-width: 0; padding-inline-start: 0; overflow-wrap: anywhere }
 .ledger :is(th, td):last-child { padding-inline-end: 0 }
+
+/* A name reads as a heading, and shows that it's a field when it's pointed at. */
+.title-field {
+  flex: 1;
+  width: 100%;
+  min-width: 0;
+  padding-inline: 0.5rem;
+  font-weight: 600;
+  text-overflow: ellipsis;
+}
+
+.title-field:not(:hover, :focus) { border-color: transparent; background: none; box-shadow: none }

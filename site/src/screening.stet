@@ -61,3 +61,13 @@ pub proof fn an_easier_group_is_screened_for_free(before: Study, after: Study, a
   require after.responses == before.responses and after.groups == before.groups + [added]
   claim if pool(before) is some(people) and fills_group(people, added) { pool(after) == people }
 }
+
+// The pool that the study would need without its impossible groups.
+pub fn pool_for_the_possible(study: Study) -> People {
+  max(study.responses, study.groups.filter_map(people_to_fill).max() else 1)
+}
+
+// The pool is sized as if nobody were in two groups, which can't be so if they add up to over 100%.
+pub fn must_overlap(study: Study) -> Bool {
+  study.groups.sum(group => group.frequency.units) > everybody
+}
