@@ -76,3 +76,18 @@ html, body { background: var(--paper) }
 }
 
 .title-field:not(:hover, :focus) { border-color: transparent; background: none; box-shadow: none }
+
+.callout {
+  display: grid;
+  justify-items: start;
+  gap: 0.35rem;
+  padding: 0.85rem 1rem 1rem;
+  border: 1px solid color-mix(in oklab, var(--tone) 30%, var(--card));
+  border-radius: 10px;
+  background: color-mix(in oklab, var(--tone) 9%, var(--card));
+  overflow-wrap: anywhere;
+}
+
+.callout h3 { font: 600 1.3rem/1.2 var(--font-heading) }
+.callout > :is(button, .row) { margin-top: 0.3rem }
+.callout.obstacle { --tone: var(--destructive) }

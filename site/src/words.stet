@@ -1,5 +1,5 @@
 // How figures and lists are written on the page.
-import ./study { Frequency, Group, Percent, Usd }
+import ./study { Frequency, Group, Percent, Study, Usd }
 
 pub fn money(amount: Usd) -> Text {
   sign = if amount < 0 { "−" } else { "" }
@@ -25,10 +25,27 @@ pub fn length(seconds: Int) -> Text {
   }
 }
 
-pub fn names(groups: [Group]) -> Text {
-  var labels = groups.map(group => group.label())
-  last = labels.pop() else return ""
-  if labels.is_empty() { last } else { "{labels.join(", ")} and {last}" }
+pub fn saving(amount: Usd) -> Text {
+  if amount < 0 { "cost {money(amount.abs())} more" } else { "save {money(amount)}" }
+}
+
+fn listed(take items: List<Text>) -> Text {
+  last = items.pop() else return ""
+  if items.is_empty() { last } else { "{items.join(", ")} and {last}" }
+}
+
+pub fn names(groups: [Group]) -> Text { listed(groups.map(group => group.label())) }
+
+// Such as "Farmers from 120 to 60". The two studies have the same groups.
+pub fn lowered_targets(before: Study, after: Study) -> Text {
+  var parts = List<Text>()
+  for i, group in before.groups {
+    lowered = after.groups[i].target
+    if lowered == group.target { continue }
+    parts.push("{group.label()} from {group.target.with_commas()} to {lowered.with_commas()}")
+  }
+
+  listed(parts)
 }
 
 expect money(1234.5) == "$1,234.50" and money(-0.05) == "−$0.05"

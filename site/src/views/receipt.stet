@@ -4,6 +4,8 @@ import ../current
 import ../line_items
 import ../quote { Quote }
 import ../words
+import ./bottleneck { Bottleneck }
+import ./obstacles { Obstacles }
 
 pub view Receipt() {
   <aside id="quote" class="panel" aria-label="Quote" tabindex="-1">
@@ -11,6 +13,9 @@ pub view Receipt() {
     if current.priced is some(priced) {
       <Lines/>
       <Total priced={priced}/>
+      <Bottleneck/>
+    } else {
+      <Obstacles/>
     }
   </aside>
 }

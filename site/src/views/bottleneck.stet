@@ -1,0 +1,45 @@
+// The part of the quote that names the bottleneck, and says what relaxing it would save.
+import ../current
+import ../relaxing { WhatIf }
+import ../words
+
+pub view Bottleneck() {
+  if current.bottlenecks.first() is some(first) {
+    <div id="bottleneck" class="callout tone-{first.id}">
+      <span class="eyebrow">
+        if current.bottlenecks.size == 1 { "The bottleneck" } else { "Tied as the bottleneck" }
+      </span>
+      <h3>{words.names(current.bottlenecks)}</h3>
+      if current.suggestion is some(suggestion) {
+        <Suggestion suggestion={suggestion}/>
+      } else {
+        <p>
+          "It takes this many people to find even one, so no lower target would shrink the pool."
+        </p>
+      }
+    </div>
+  } else {
+    <div id="bottleneck" class="callout tone-general">
+      <h3>"No bottleneck"</h3>
+      <p>"Everyone who is screened can take the survey, so no target adds to the pool."</p>
+    </div>
+  }
+}
+
+view Suggestion(suggestion: WhatIf) {
+  <p>
+    "Relaxing {words.lowered_targets(current.study, suggestion.study)} would cut the pool to "
+    "{suggestion.quote.screened.with_commas()} and "
+    <strong>{words.saving(suggestion.saving)}</strong>
+    "."
+  </p>
+  <div class="row">
+    // The second click of a double click would take the next suggestion, unread.
+    <button
+      class="primary"
+      on.click={if event.click_count < 2 { current.replace(suggestion.study) }}
+    >
+      "Relax the bottleneck"
+    </button>
+  </div>
+}
