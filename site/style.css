@@ -49,6 +49,7 @@ html, body { background: var(--paper) }
   overflow-wrap: break-word;
 }
 
+.panel :is(h2, h3, p) { margin: 0 }
 .panel h2 { font: 600 1.55rem/1.2 var(--font-heading); letter-spacing: -0.01em }
 .panel hgroup p { margin-top: 0.2rem; color: var(--muted-foreground) }
 

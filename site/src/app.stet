@@ -1,12 +1,16 @@
 import widgets/toasts
 import ./views/groups { Groups }
+import ./views/pool { CrowdPicture, Headline, SharingNote }
 import ./views/receipt { Receipt }
 
 view Page() {
   <main>
     <div class="work">
       <section class="panel" aria-label="Screening">
+        <Headline/>
+        <CrowdPicture/>
         <Groups/>
+        <SharingNote/>
       </section>
     </div>
     <div class="side"><Receipt/></div>

@@ -71,3 +71,13 @@ pub fn pool_for_the_possible(study: Study) -> People {
 pub fn must_overlap(study: Study) -> Bool {
   study.groups.sum(group => group.frequency.units) > everybody
 }
+
+// How many people are screened after everything but the bottlenecks is full.
+pub fn screened_for_bottlenecks_alone(study: Study) -> Int {
+  slowest = bottlenecks(study)
+  others = Study { ..study, groups: study.groups.filter(group => not slowest.has(group)) }
+  pool_for_the_possible(study) - pool_for_the_possible(others)
+}
+
+// How many would be screened if each group had a search of its own. This is never charged.
+pub fn separate_searches(study: Study) -> Int { study.groups.filter_map(people_to_fill).sum() }

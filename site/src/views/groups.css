@@ -4,7 +4,7 @@ small { display: block; line-height: 1.25 }
 
 .fields {
   display: grid;
-  grid-template-columns: minmax(0, 1fr) 5.75rem 5.75rem 9.75rem 2.25rem;
+  grid-template-columns: minmax(0, 1fr) 5.75rem 5.75rem 9rem 2.25rem;
   align-items: center;
   gap: 0.35rem 0.6rem;
 }

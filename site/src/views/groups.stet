@@ -14,7 +14,7 @@ pub view Groups() {
       <span>"Who you need"</span>
       <span>"Responses"</span>
       <span>"Frequency"</span>
-      <span>"Full after screening"</span>
+      <span>"Need to screen"</span>
     </div>
     <ul aria-label="Groups" tabindex="-1">
       <WholeSample/>

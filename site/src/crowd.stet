@@ -1,0 +1,58 @@
+// A picture of the screening pool as dots, in the order that people are approached. It only
+// illustrates the quote, and no price depends on it.
+import random
+import ./screening
+import ./study { Segment, Study }
+
+const max_dots = 800
+
+// A dot has the segment that its people join, or none if they're turned away.
+pub data Crowd { people_per_dot: Int, dots: List<Segment?> }
+
+// A segment has `count` dots, among the first `reach` of the crowd.
+type Search { segment: Segment, count: Int, reach: Int }
+
+pub fn of(study: Study) -> Crowd {
+  pool = screening.pool_for_the_possible(study)
+  people_per_dot = pool.ceil_div(max_dots)
+  var dots: List<Segment?> = List.filled(pool.ceil_div(people_per_dot), none)
+
+  // The shortest searches have the least room, so they choose their places first.
+  for search in searches(study, people_per_dot).sorted_by(it => it.reach) {
+    scatter(edit dots, search)
+  }
+
+  Crowd { people_per_dot, dots }
+}
+
+fn searches(study: Study, people_per_dot: Int) -> List<Search> {
+  var found = study.groups.filter_map(group => {
+    people = try screening.people_to_fill(group)
+    some(Search {
+      segment: :group(group.id),
+      count: group.target.ceil_div(people_per_dot),
+      reach: people.ceil_div(people_per_dot),
+    })
+  })
+
+  found.push(Search {
+    segment: :general,
+    count: max(0, study.unreserved()).ceil_div(people_per_dot),
+    reach: study.responses.ceil_div(people_per_dot),
+  })
+
+  found
+}
+
+// Puts a dot somewhere in each equal stretch of the search, and the last one at its very end. The
+// seed is fixed, so that a study always has the same picture.
+fn scatter(edit dots: List<Segment?>, search: Search) {
+  var generator = random.new(if search.segment is :group(id) { u64(id) + 1 } else { 0 })
+  for i in 0..search.count {
+    offset = if i == search.count - 1 { search.reach - 1 } else { generator.below(search.reach) }
+    wanted = (i * search.reach + offset) / search.count
+    earlier = dots[..wanted + 1].find_last_where(dot => dot is none)
+    place = earlier else (dots.find_where(dot => dot is none) else return)
+    dots[place] = search.segment
+  }
+}
