@@ -1,4 +1,5 @@
 import widgets/toasts
+import ./views/blocks { Blocks }
 import ./views/groups { Groups }
 import ./views/pool { CrowdPicture, Headline, SharingNote }
 import ./views/receipt { Receipt }
@@ -12,6 +13,7 @@ view Page() {
         <Groups/>
         <SharingNote/>
       </section>
+      <Blocks/>
     </div>
     <div class="side"><Receipt/></div>
   </main>

@@ -1,13 +1,26 @@
 // Every way in which the analyst can change a study.
-import ./study { Frequency, Group, GroupId, Headcount, Study }
+import ./study {
+  Audience, Block, BlockId, Frequency, Group, GroupId, Headcount, QuestionCount, QuestionKind,
+  Segment, Study,
+}
 
 pub type GroupChange = name(Text) | target(Headcount) | frequency(Frequency)
+
+pub type BlockChange =
+  | name(Text)
+  | questions(QuestionCount)
+  | kind(QuestionKind)
+  | show_to_everyone
+  | toggle(Segment)
 
 pub type Change =
   | responses(Headcount)
   | add_group
   | group(GroupId, GroupChange)
   | remove_group(GroupId)
+  | add_block
+  | block(BlockId, BlockChange)
+  | remove_block(BlockId)
 
 // A change to a row that has gone does nothing.
 pub fn apply(edit study: Study, change: Change) {
@@ -18,6 +31,11 @@ pub fn apply(edit study: Study, change: Change) {
       change_group(edit group, part)
     }
     :remove_group(id) => remove_group(edit study, id)
+    :add_block => add_block(edit study)
+    :block(id, part) => if edit study.blocks.first_where(it => it.id == id) is some(block) {
+      change_block(edit block, part)
+    }
+    :remove_block(id) => study.blocks.retain(block => block.id != id)
   }
 }
 
@@ -46,5 +64,29 @@ fn remove_group(edit study: Study, id: GroupId) {
   study.groups.retain(group => group.id != id)
   for edit block in study.blocks {
     if edit block.audience is :only(segments) { segments.retain(segment => segment != :group(id)) }
+  }
+}
+
+fn add_block(edit study: Study) {
+  id = BlockId.of(lowest_unused(study.blocks.map(block => Int(block.id)))) else return
+  study.blocks.push(Block { id, name: "", questions: 5, kind: :choice })
+}
+
+fn change_block(edit block: Block, change: BlockChange) {
+  match change {
+    :name(name) => block.name = name
+    :questions(count) => block.questions = count
+    :kind(kind) => block.kind = kind
+    :show_to_everyone => block.audience = :everyone
+    :toggle(segment) => block.audience = toggled(block.audience, segment)
+  }
+}
+
+// Picking a segment for a block that everyone sees narrows it to just that one.
+fn toggled(audience: Audience, segment: Segment) -> Audience {
+  match audience {
+    :everyone => :only([segment])
+    :only(segments) if segments.has(segment) => :only(segments.filter(other => other != segment))
+    :only(segments) => :only(segments + [segment])
   }
 }

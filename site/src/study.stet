@@ -71,6 +71,14 @@ pub fn Group.label(self) -> Text {
   if @name.is_blank() { "Group {@id + 1}" } else { @name.trim() }
 }
 
+pub fn Block.label(self) -> Text {
+  if @name.is_blank() { "Block {@id + 1}" } else { @name.trim() }
+}
+
+pub fn Study.segments(self) -> List<Segment> {
+  @groups.map(group => Segment.group(group.id)) + [Segment.general]
+}
+
 pub fn Study.label_of(self, segment: Segment) -> Text {
   :group(id) = segment else return "General sample"
   group = @groups.first_where(other => other.id == id) else panic("the group is in the study")

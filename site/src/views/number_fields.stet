@@ -1,7 +1,7 @@
 // Fields for numbers, which change the quote as they're typed in.
 import widgets/toasts
 import ../entry
-import ../study { Frequency, Headcount }
+import ../study { Frequency, Headcount, QuestionCount }
 
 pub view HeadcountField(label: Str, number: Headcount, on.entry: Headcount) {
   <NumberField
@@ -20,6 +20,16 @@ pub view FrequencyField(label: Str, number: Frequency, on.entry: Frequency) {
     suffix="%"
     parse={entry.frequency}
     hint="Enter a percentage from 0 to 100, with up to two decimals."
+    on.entry={on.entry(value)}
+  />
+}
+
+pub view QuestionsField(label: Str, number: QuestionCount, on.entry: QuestionCount) {
+  <NumberField
+    label={label}
+    text="{number}"
+    parse={entry.questions}
+    hint="Enter a whole number from 1 to {study.max_questions}."
     on.entry={on.entry(value)}
   />
 }

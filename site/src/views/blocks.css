@@ -1,0 +1,51 @@
+ul { margin: 0; padding: 0; border-top: 1px solid var(--border); list-style: none; outline: none }
+li { margin: 0; padding-block: 0.7rem 0.85rem; border-bottom: 1px solid var(--border) }
+
+.fields {
+  display: grid;
+  grid-template-columns: minmax(0, 1fr) 4rem 13.5rem 7rem 2.25rem;
+  align-items: center;
+  gap: 0.35rem 0.5rem;
+}
+
+.title-field { margin-inline-start: -0.5rem }
+select { width: 100%; min-width: 0 }
+.cost { text-align: end; line-height: 1.3; font-variant-numeric: tabular-nums }
+.cost small { display: block }
+
+.audience { display: flex; flex-wrap: wrap; align-items: center; gap: 0.3rem; margin-top: 0.45rem }
+
+.audience button {
+  gap: 0.3rem;
+  height: auto;
+  min-height: 1.65rem;
+  max-width: 100%;
+  padding: 0.1rem 0.55rem;
+  border: 1px solid var(--border);
+  border-radius: 1rem;
+  background: none;
+  box-shadow: none;
+  color: var(--muted-foreground);
+  font-size: 0.76rem;
+  white-space: normal;
+  overflow-wrap: anywhere;
+}
+
+.audience button:hover { border-color: var(--tone) }
+.audience .swatch { margin: 0; border: 1.5px solid var(--tone); background: none }
+.audience [aria-pressed="true"] .swatch { background: var(--tone) }
+
+.audience button[aria-pressed="true"] {
+  border-color: var(--tone);
+  background: color-mix(in oklab, var(--tone) 18%, var(--card));
+  color: var(--foreground);
+}
+
+@media (width < 42rem) {
+  .fields { grid-template-columns: 4rem minmax(0, 1fr) 7rem 2.25rem }
+  .title-field { grid-column: 1 / 3 }
+  .cost { grid-area: 1 / 3 }
+  .fields button { grid-area: 1 / 4 }
+  select { grid-column: 2 / -1 }
+  .audience button { min-height: 2rem }
+}
