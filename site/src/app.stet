@@ -1,21 +1,27 @@
 import widgets/toasts
+import widgets/tooltips
 import ./views/blocks { Blocks }
 import ./views/groups { Groups }
+import ./views/interviews { Interviews }
 import ./views/pool { CrowdPicture, Headline, SharingNote }
+import ./views/rates { RateCard }
 import ./views/receipt { Receipt }
 
 view Page() {
   <main>
     <div class="work">
-      <section class="panel" aria-label="Screening">
+      <section class="panel" aria-label="Groups and their pool">
         <Headline/>
         <CrowdPicture/>
         <Groups/>
         <SharingNote/>
       </section>
       <Blocks/>
+      <Interviews/>
+      <RateCard/>
     </div>
     <div class="side"><Receipt/></div>
   </main>
   <toasts.ToastList/>
+  <tooltips.Tooltips/>
 }

@@ -1,7 +1,7 @@
 // Every way in which the analyst can change a study.
 import ./study {
   Audience, Block, BlockId, Frequency, Group, GroupId, Headcount, QuestionCount, QuestionKind,
-  Segment, Study,
+  Rates, Segment, Study,
 }
 
 pub type GroupChange = name(Text) | target(Headcount) | frequency(Frequency)
@@ -21,6 +21,7 @@ pub type Change =
   | add_block
   | block(BlockId, BlockChange)
   | remove_block(BlockId)
+  | rates(Rates)
 
 // A change to a row that has gone does nothing.
 pub fn apply(edit study: Study, change: Change) {
@@ -36,6 +37,7 @@ pub fn apply(edit study: Study, change: Change) {
       change_block(edit block, part)
     }
     :remove_block(id) => study.blocks.retain(block => block.id != id)
+    :rates(rates) => study.rates = rates
   }
 }
 

@@ -1,9 +1,11 @@
 // The itemized price of a study, or the reasons why it has none.
+import fields
 import ./interview { Seconds }
 import ./screening { People }
 import ./study { Group, Segment, Study, Usd }
 
 pub data RewardLine { key segment: Segment, respondents: Int, seconds: Seconds, reward: Usd }
+pub RewardLine is fields.Fields
 
 pub fn RewardLine.amount(self) -> Usd { @reward * @respondents }
 

@@ -1,7 +1,7 @@
 // Fields for numbers, which change the quote as they're typed in.
 import widgets/toasts
 import ../entry
-import ../study { Frequency, Headcount, QuestionCount }
+import ../study { Frequency, Headcount, QuestionCount, Rate }
 
 pub view HeadcountField(label: Str, number: Headcount, on.entry: Headcount) {
   <NumberField
@@ -30,6 +30,17 @@ pub view QuestionsField(label: Str, number: QuestionCount, on.entry: QuestionCou
     text="{number}"
     parse={entry.questions}
     hint="Enter a whole number from 1 to {study.max_questions}."
+    on.entry={on.entry(value)}
+  />
+}
+
+pub view RateField(label: Str, number: Rate, on.entry: Rate) {
+  <NumberField
+    label={label}
+    text={number.text()}
+    prefix="$"
+    parse={entry.rate}
+    hint="Enter dollars and cents, from 0 to {study.max_rate.with_commas()}."
     on.entry={on.entry(value)}
   />
 }

@@ -1,0 +1,6 @@
+.rates {
+  display: grid;
+  grid-template-columns: repeat(auto-fit, minmax(9rem, 1fr));
+  align-items: start;
+  gap: 1rem;
+}
