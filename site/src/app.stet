@@ -6,6 +6,7 @@ import ./views/interviews { Interviews }
 import ./views/pool { CrowdPicture, Headline, SharingNote }
 import ./views/rates { RateCard }
 import ./views/receipt { Receipt }
+import ./views/trade_off { TradeOff }
 
 view Page() {
   <main>
@@ -16,6 +17,7 @@ view Page() {
         <Groups/>
         <SharingNote/>
       </section>
+      <TradeOff/>
       <Blocks/>
       <Interviews/>
       <RateCard/>

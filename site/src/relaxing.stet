@@ -80,3 +80,11 @@ pub fn what_if(study: Study, lever: Lever, target: Headcount) -> WhatIf? {
   after = try quote.price(relaxed)
   WhatIf { study: relaxed, saving: before.total - after.total, quote: after }
 }
+
+// Enough targets to draw the price from, in order. They include both ends, and the bend.
+pub fn Lever.sample_targets(self) -> List<Headcount> {
+  steps = min(32, @group.target)
+  var targets = Set.of([1, Int(@suggested), min(@suggested + 1, @group.target)])
+  for step in 1..=steps { targets.add(@group.target * step / steps) }
+  targets.keys().sorted().filter_map(target => Headcount.of(target))
+}

@@ -41,5 +41,6 @@ view Suggestion(suggestion: WhatIf) {
     >
       "Relax the bottleneck"
     </button>
+    <a href="#trade-off">"Try other targets"</a>
   </div>
 }

@@ -1,0 +1,90 @@
+// Lets the analyst try any lower target for the bottleneck, before she changes the quote.
+import ../chance
+import ../current
+import ../quote { Quote }
+import ../relaxing { Lever, WhatIf }
+import ../screening
+import ../study { Headcount }
+import ../words
+import ./price_curve { PriceCurve }
+
+pub view TradeOff() {
+  if current.lever is some(lever) and current.priced is some(priced) {
+    <section id="trade-off" class="panel tone-{lever.group.id}">
+      <hgroup>
+        <h2>"What if you asked for fewer {words.names(current.bottlenecks)}?"</h2>
+        <p>
+          "The pool shrinks until the target for {lever.group.label()} is down to "
+          "{lever.suggested.with_commas()}."
+          if current.bottlenecks.size > 1 { " Groups that tie have to come down together." }
+        </p>
+      </hgroup>
+      <Explorer
+        key="{lever.group.id} {lever.group.target} {lever.suggested}"
+        lever={lever}
+        priced={priced}
+      />
+    </section>
+  }
+}
+
+view Explorer(lever: Lever, priced: Quote) {
+  var target: Headcount = lever.suggested
+  live tried = relaxing.what_if(current.study, lever, @target)
+
+  if @tried is some(tried) {
+    <div class="explorer">
+      <div class="chart">
+        <PriceCurve lever={lever} target={@target} total={tried.quote.total}/>
+        <input
+          type="range"
+          aria-label="Target to try"
+          min="1"
+          max={lever.group.target}
+          value={edit @target}
+        />
+        <div class="axis">
+          <span>"1"</span>
+          <b>"Trying a target of {@target.with_commas()}"</b>
+          <span>"{lever.group.target.with_commas()} now"</span>
+        </div>
+      </div>
+      <div class="outcome">
+        <Outcome lever={lever} target={@target} before={priced} tried={tried}/>
+        <button disabled={@target == lever.group.target} on.click={current.replace(tried.study)}>
+          "Use this target"
+        </button>
+      </div>
+    </div>
+  }
+}
+
+view Outcome(lever: Lever, target: Headcount, before: Quote, tried: WhatIf) {
+  live next = screening.bottlenecks(tried.study)
+
+  <div>
+    <span class="eyebrow">
+      if tried.saving < 0 { "It would add" } else { "It would save" }
+    </span>
+    <output id="saving">{words.money(tried.saving.abs())}</output>
+    <small id="lowered" class="muted">
+      if target == lever.group.target {
+        "No target changes"
+      } else {
+        "{words.lowered_targets(current.study, tried.study)}"
+      }
+    </small>
+  </div>
+  <dl>
+    <dt>"Screened"</dt>
+    <dd>"{before.screened.with_commas()} → {tried.quote.screened.with_commas()}"</dd>
+    <dt>"Their margin of error"</dt>
+    <dd>"{margin(lever.group.target)} → {margin(target)}"</dd>
+    <dt>"Bottleneck"</dt>
+    <dd>
+      if @next.is_empty() { "None" } else { "{words.names(@next)}" }
+    </dd>
+  </dl>
+}
+
+fn margin(responses: Int) -> Text { "±{chance.margin_of_error(responses).to_fixed(1)}%" }
