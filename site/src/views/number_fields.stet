@@ -28,6 +28,7 @@ pub view QuestionsField(label: Str, number: QuestionCount, on.entry: QuestionCou
   <NumberField
     label={label}
     text="{number}"
+    suffix={if number == 1 { " question" } else { " questions" }}
     parse={entry.questions}
     hint="Enter a whole number from 1 to {study.max_questions}."
     on.entry={on.entry(value)}
