@@ -1,29 +1,61 @@
+import widgets/shortcuts
 import widgets/toasts
 import widgets/tooltips
+import ./current
 import ./views/blocks { Blocks }
 import ./views/groups { Groups }
 import ./views/interviews { Interviews }
 import ./views/pool { CrowdPicture, Headline, SharingNote }
 import ./views/rates { RateCard }
 import ./views/receipt { Receipt }
+import ./views/top_bar { TopBar }
 import ./views/trade_off { TradeOff }
 
+type Shortcut = undo | redo
+
+const commands: List<shortcuts.Command<Shortcut>> = [
+  shortcuts.Command { id: Shortcut.undo, label: "Undo", keys: "mod+z" },
+  shortcuts.Command { id: Shortcut.redo, label: "Redo", keys: "mod+shift+z" },
+]
+
 view Page() {
-  <main>
-    <div class="work">
-      <section class="panel" aria-label="Groups and their pool">
-        <Headline/>
-        <CrowdPicture/>
-        <Groups/>
-        <SharingNote/>
-      </section>
-      <TradeOff/>
-      <Blocks/>
-      <Interviews/>
-      <RateCard/>
-    </div>
-    <div class="side"><Receipt/></div>
-  </main>
-  <toasts.ToastList/>
-  <tooltips.Tooltips/>
+  var listener = shortcuts.Listener()
+
+  fn press(key: KeyEvent) {
+    shortcut = @listener.press(key, commands) else return
+    match shortcut {
+      :undo => current.step_back()
+      :redo => current.step_forward()
+    }
+  }
+
+  <div on.keydown={press(event)} on.focusout={current.end_step()}>
+    <TopBar/>
+    <main>
+      <Worksheet/>
+      <div class="side"><Receipt/></div>
+    </main>
+    <toasts.ToastList/>
+    <tooltips.Tooltips/>
+  </div>
+}
+
+view Worksheet() {
+  <div class="work">
+    if current.is_unreadable {
+      <p id="unreadable" class="alert warning">
+        "Your saved quote couldn’t be read, so this is the example."
+      </p>
+    }
+    <section class="panel" aria-label="Groups and their pool">
+      <Headline/>
+      <CrowdPicture/>
+      <Groups/>
+      <SharingNote/>
+    </section>
+    <TradeOff/>
+    <Blocks/>
+    <Interviews/>
+    <RateCard/>
+  </div>
 }

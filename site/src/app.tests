@@ -1,4 +1,5 @@
 import test_tabs { css, open_tab }
+import ./helpers { enter, total }
 
 with test_tabs
 
@@ -15,4 +16,35 @@ test "the first screen has the example's itemized quote" {
   ]
   expect tab.texts(css("#total")) == ["$8,368.00"]
   expect tab.texts(css("#average")) == ["1,000 responses, about $8.37 each"]
+}
+
+test "a reload keeps the study, even in the middle of typing" {
+  tab = open_tab("/")
+  tab.type("Survey title", "Spring poll")
+  tab.type("Target for Family farmers", "90")
+  tab.reload()
+  expect total(tab) == "$6,732.00" and tab.value("Survey title") == "Spring poll"
+}
+
+test "two tabs share the study, and neither can undo the other's work" {
+  (first, second) = (open_tab("/"), open_tab("/"))
+  enter(first, "Target for Family farmers", "90")
+  enter(second, "Question setup", "10")
+  expect total(first) == "$6,666.00" and total(second) == "$6,666.00"
+  expect first.is_disabled("Undo")
+}
+
+test "the page says so if what was saved can't be read" {
+  tab = open_tab("/")
+  tab.store(:local, "study", `{"responses":0}`)
+  tab.reload()
+  expect total(tab) == "$8,368.00" and tab.is_visible(css("#unreadable"))
+}
+
+test "the quote still works if the browser can't save it" {
+  tab = open_tab("/")
+  tab.set_storage_full(true)
+  enter(tab, "Target for Family farmers", "90")
+  enter(tab, "Question setup", "10")
+  expect total(tab) == "$6,666.00"
 }

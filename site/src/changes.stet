@@ -14,6 +14,7 @@ pub type BlockChange =
   | toggle(Segment)
 
 pub type Change =
+  | title(Text)
   | responses(Headcount)
   | add_group
   | group(GroupId, GroupChange)
@@ -23,9 +24,10 @@ pub type Change =
   | remove_block(BlockId)
   | rates(Rates)
 
-// A change to a row that has gone does nothing.
+// A change does nothing if it names a row that has gone, as when another tab has just removed it.
 pub fn apply(edit study: Study, change: Change) {
   match change {
+    :title(title) => study.title = title
     :responses(count) => study.responses = count
     :add_group => add_group(edit study)
     :group(id, part) => if edit study.groups.first_where(it => it.id == id) is some(group) {
@@ -33,6 +35,7 @@ pub fn apply(edit study: Study, change: Change) {
     }
     :remove_group(id) => remove_group(edit study, id)
     :add_block => add_block(edit study)
+    :block(_, :toggle(segment)) if not study.segments().has(segment) => {}
     :block(id, part) => if edit study.blocks.first_where(it => it.id == id) is some(block) {
       change_block(edit block, part)
     }

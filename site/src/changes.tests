@@ -15,3 +15,4 @@ test "a new group doesn't get the blocks of one that was removed" {
 expect changed(voters, [:responses(610), :add_group]).unreserved() == 0
 expect changed(blank, List.filled(13, Change.add_group)).groups.size == 12
 expect changed(voters, [:group(9, :target(5)), :remove_group(9)]) == voters
+expect changed(voters, [:block(0, :toggle(:group(9)))]) == voters

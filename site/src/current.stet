@@ -1,12 +1,32 @@
 // The study that's open, and what follows from it.
+import storage
+import extra/undo { History }
 import ./changes { Change }
 import ./examples
 import ./quote
 import ./relaxing
+import ./saving
 import ./screening
 import ./study { Study }
 
-pub var study = examples.voters
+var history = History<Study>.new()
+
+// The study as it was before the typing that's under way, all of which is one step to undo.
+var before_typing: Study? = none
+
+live saved = storage.slot(
+  "study",
+  examples.voters,
+  from_text: saving.from_json,
+  on.outside_change: forget_history(),
+)
+
+live has_typed = @before_typing is some(before) and before != @study
+
+pub live study = @saved.value
+pub live is_unreadable = @saved.is_unreadable
+pub live can_undo = @has_typed or @history.can_undo()
+pub live can_redo = not @has_typed and @history.can_redo()
 pub live priced = quote.price(@study)
 pub live bottlenecks = if @priced is none { [] } else { screening.bottlenecks(@study) }
 pub live lever = if @priced is none { none } else { relaxing.lever(@study) }
@@ -17,6 +37,42 @@ pub live suggestion = if @lever is some(found) {
   none
 }
 
-pub fn change(change: Change) { changes.apply(edit @study, change) }
+// Makes a change that's part of some typing, which `end_step` finishes.
+pub fn type_in(change: Change) {
+  if @before_typing is none { @before_typing = @study }
+  @saved.change(it => changes.apply(edit it, change))
+}
 
-pub fn replace(take next: Study) { @study = next }
+pub fn end_step() {
+  if @before_typing.take() is some(before) and before != @study { @history.record(before) }
+}
+
+pub fn change(change: Change) {
+  end_step()
+  type_in(change)
+  end_step()
+}
+
+pub fn replace(take next: Study) {
+  end_step()
+  if next != @study { @history.record(@study) }
+  @saved.set(next)
+}
+
+pub fn step_back() {
+  end_step()
+  var earlier = copy @study
+  if @history.undo(edit earlier) { @saved.set(earlier) }
+}
+
+pub fn step_forward() {
+  end_step()
+  var later = copy @study
+  if @history.redo(edit later) { @saved.set(later) }
+}
+
+// Another tab has changed the study, and Undo here would erase its work.
+fn forget_history() {
+  @history.clear()
+  @before_typing = none
+}

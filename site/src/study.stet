@@ -1,4 +1,5 @@
 // What the analyst asks for. Everything else on the page is worked out from a Study.
+import json { Json }
 
 // These limits are far past any survey that's bought from a panel, and keep every sum exact.
 pub const max_responses = 100_000
@@ -59,6 +60,8 @@ pub data Study {
   blocks: Blocks = [],
   rates: Rates = Rates {},
 }
+
+pub Study is Json
 
 // How many of the responses are set aside for groups.
 pub fn Study.reserved(self) -> Int { @groups.sum(group => group.target) }

@@ -44,6 +44,7 @@ fn add_block() {
 
 view BlockRow(block: Block, cost: Usd?) {
   fn change(part: BlockChange) { current.change(:block(block.id, part)) }
+  fn type_in(part: BlockChange) { current.type_in(:block(block.id, part)) }
 
   <li>
     <div class="fields">
@@ -55,12 +56,12 @@ view BlockRow(block: Block, cost: Usd?) {
         maxlength="60"
         autocomplete="off"
         value={block.name}
-        on.input={change(:name(value))}
+        on.input={type_in(:name(value))}
       />
       <QuestionsField
         label="Questions in {block.label()}"
         number={block.questions}
-        on.entry={change(:questions(value))}
+        on.entry={type_in(:questions(value))}
       />
       <select
         aria-label="Kind of question in {block.label()}"

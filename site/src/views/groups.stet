@@ -64,7 +64,7 @@ view WholeSample() {
       <HeadcountField
         label="Total responses"
         number={@responses}
-        on.entry={current.change(:responses(value))}
+        on.entry={current.type_in(:responses(value))}
       />
       <p class="need"><b>{words.people(@responses)}</b></p>
     </div>
@@ -87,19 +87,19 @@ view GroupRow(group: Group) {
           maxlength="60"
           autocomplete="off"
           value={group.name}
-          on.input={current.change(:group(group.id, :name(value)))}
+          on.input={current.type_in(:group(group.id, :name(value)))}
         />
         if current.bottlenecks.has(group) { <span class="badge primary">"Bottleneck"</span> }
       </div>
       <HeadcountField
         label="Target for {group.label()}"
         number={group.target}
-        on.entry={current.change(:group(group.id, :target(value)))}
+        on.entry={current.type_in(:group(group.id, :target(value)))}
       />
       <FrequencyField
         label="Frequency of {group.label()}"
         number={group.frequency}
-        on.entry={current.change(:group(group.id, :frequency(value)))}
+        on.entry={current.type_in(:group(group.id, :frequency(value)))}
       />
       <p class="need">
         if @need is some(people) {

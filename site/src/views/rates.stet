@@ -16,25 +16,25 @@ pub view RateCard() {
         label="Screening"
         unit="for each person approached"
         rate={@rates.screening}
-        on.entry={current.change(:rates(Rates { ..@rates, screening: value }))}
+        on.entry={current.type_in(:rates(Rates { ..@rates, screening: value }))}
       />
       <Price
         label="Hourly reward"
         unit="for a respondent’s time"
         rate={@rates.hourly_reward}
-        on.entry={current.change(:rates(Rates { ..@rates, hourly_reward: value }))}
+        on.entry={current.type_in(:rates(Rates { ..@rates, hourly_reward: value }))}
       />
       <Price
         label="Minimum reward"
         unit="for even a short interview"
         rate={@rates.minimum_reward}
-        on.entry={current.change(:rates(Rates { ..@rates, minimum_reward: value }))}
+        on.entry={current.type_in(:rates(Rates { ..@rates, minimum_reward: value }))}
       />
       <Price
         label="Question setup"
         unit="once for each question"
         rate={@rates.setup}
-        on.entry={current.change(:rates(Rates { ..@rates, setup: value }))}
+        on.entry={current.type_in(:rates(Rates { ..@rates, setup: value }))}
       />
     </div>
   </section>

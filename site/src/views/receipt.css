@@ -4,6 +4,9 @@ aside {
   box-shadow: 0 12px 32px -18px rgb(60 35 10 / 35%);
 }
 
+header { display: flex; align-items: center; gap: 1rem }
+header input { margin-inline-end: -0.5rem; text-align: end }
+
 .total {
   display: flex;
   flex-wrap: wrap;

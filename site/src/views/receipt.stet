@@ -9,7 +9,18 @@ import ./obstacles { Obstacles }
 
 pub view Receipt() {
   <aside id="quote" class="panel" aria-label="Quote" tabindex="-1">
-    <h2>"Quote"</h2>
+    <header>
+      <h2>"Quote"</h2>
+      <input
+        class="title-field"
+        aria-label="Survey title"
+        placeholder="Untitled survey"
+        maxlength="80"
+        autocomplete="off"
+        value={current.study.title}
+        on.input={current.type_in(:title(value))}
+      />
+    </header>
     if current.priced is some(priced) {
       <Lines/>
       <Total priced={priced}/>

@@ -1,0 +1,19 @@
+// Reads a study that was saved, which anyone may have edited since.
+import json
+import ./study { Study }
+
+// The views tell rows apart by their ids, and an unused id may be given to a new group.
+pub fn has_sound_ids(study: Study) -> Bool {
+  segments = study.segments()
+  Set.of(study.groups.map(group => group.id)).size == study.groups.size
+    and Set.of(study.blocks.map(block => block.id)).size == study.blocks.size
+    and study.blocks.all(block => match block.audience {
+      :everyone => true
+      :only(chosen) => chosen.all(segment => segments.has(segment))
+    })
+}
+
+pub fn from_json(text: Str) -> Study? {
+  study = try json.try_decode<Study>(text)
+  if has_sound_ids(study) { study } else { none }
+}

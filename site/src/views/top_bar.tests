@@ -1,0 +1,44 @@
+import test_tabs { open_tab }
+import ../helpers { enter, text, total }
+
+with test_tabs
+
+test "all the typing in one field is one step to undo" {
+  tab = open_tab("/")
+  expect tab.is_disabled("Undo")
+  tab.type("Target for Family farmers", "90")
+  tab.type("Question setup", "10.00")
+  expect total(tab) == "$6,666.00"
+  tab.click("Undo")
+  expect total(tab) == "$6,732.00" and tab.value("Question setup") == "12.00"
+  tab.click("Undo")
+  expect total(tab) == "$8,368.00" and tab.is_disabled("Undo")
+  tab.click("Redo")
+  expect total(tab) == "$6,732.00"
+}
+
+test "an entry that's refused isn't a step, and leaves Redo alone" {
+  tab = open_tab("/")
+  tab.click("Relax the bottleneck")
+  tab.click("Undo")
+  enter(tab, "Total responses", "12x")
+  expect tab.is_disabled("Undo") and not tab.is_disabled("Redo")
+}
+
+test "the keys bring back a removed group, with its blocks" {
+  tab = open_tab("/")
+  tab.click("Remove Family farmers")
+  tab.press("ctrl+z")
+  expect total(tab) == "$8,368.00"
+  tab.press("ctrl+shift+z")
+  expect total(tab) == "$5,024.00"
+}
+
+test "a blank survey has a price, and starting it can be undone" {
+  tab = open_tab("/")
+  tab.click("New")
+  tab.click("A blank survey")
+  expect total(tab) == "$1,400.00" and text(tab, "#bottleneck h3") == "No bottleneck"
+  tab.click("Undo")
+  expect total(tab) == "$8,368.00"
+}
