@@ -1,5 +1,5 @@
 import test_tabs { css, open_tab }
-import ./helpers { enter, total }
+import ./helpers { enter, text, total }
 
 with test_tabs
 
@@ -47,4 +47,11 @@ test "the quote still works if the browser can't save it" {
   enter(tab, "Target for Family farmers", "90")
   enter(tab, "Question setup", "10")
   expect total(tab) == "$6,666.00"
+}
+
+test "the reserve for bad luck is shown beside the total, and only if luck matters" {
+  tab = open_tab("/")
+  expect text(tab, "#reserve").ends_with("hold $986.80 in reserve to screen 2,467 more.")
+  enter(tab, "Total responses", "20,000")
+  expect text(tab, "#reserve") == ""
 }

@@ -1,5 +1,6 @@
 // The itemized quote.
 import extra/data_table
+import ../chance
 import ../current
 import ../line_items
 import ../quote { Quote }
@@ -25,6 +26,7 @@ pub view Receipt() {
       <Lines/>
       <Total priced={priced}/>
       <Bottleneck/>
+      <Reserve pool={priced.screened}/>
     } else {
       <Obstacles/>
     }
@@ -66,4 +68,16 @@ view Total(priced: Quote) {
     </div>
     <output id="total" aria-label="Total">{words.money(priced.total)}</output>
   </div>
+}
+
+view Reserve(pool: Int) {
+  live extra = chance.reserve(current.study.groups, pool)
+
+  if @extra > 0 {
+    <small id="reserve" class="muted">
+      "The total assumes average luck. To be {chance.confidence_percent}% sure of filling every group, hold "
+      <b>{words.money(current.study.rates.screening * @extra)}</b>
+      " in reserve to screen {@extra.with_commas()} more."
+    </small>
+  }
 }
