@@ -8,6 +8,7 @@ import ./views/interviews { Interviews }
 import ./views/pool { CrowdPicture, Headline, SharingNote }
 import ./views/rates { RateCard }
 import ./views/receipt { Receipt }
+import ./views/sharing { LinkOpener }
 import ./views/top_bar { TopBar }
 import ./views/trade_off { TradeOff }
 
@@ -35,6 +36,7 @@ view Page() {
       <Worksheet/>
       <div class="side"><Receipt/></div>
     </main>
+    <LinkOpener/>
     <toasts.ToastList/>
     <tooltips.Tooltips/>
   </div>

@@ -88,8 +88,8 @@ fn change_block(edit block: Block, change: BlockChange) {
 }
 
 // Picking a segment for a block that everyone sees narrows it to just that one.
-fn toggled(audience: Audience, segment: Segment) -> Audience {
-  match audience {
+fn toggled(take audience: Audience, segment: Segment) -> Audience {
+  match take audience {
     :everyone => :only([segment])
     :only(segments) if segments.has(segment) => :only(segments.filter(other => other != segment))
     :only(segments) => :only(segments + [segment])

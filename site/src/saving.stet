@@ -1,4 +1,5 @@
-// Reads a study that was saved, which anyone may have edited since.
+// Reads a study that was saved or sent in a link, which anyone may have edited since.
+import codec
 import json
 import ./study { Study }
 
@@ -16,4 +17,11 @@ pub fn has_sound_ids(study: Study) -> Bool {
 pub fn from_json(text: Str) -> Study? {
   study = try json.try_decode<Study>(text)
   if has_sound_ids(study) { study } else { none }
+}
+
+pub fn to_link_code(study: Study) -> Text { codec.base64_url(json.encode(study)) }
+
+pub fn from_link_code(code: Str) -> Study? {
+  bytes = try codec.from_base64(code)
+  from_json(try bytes.utf8())
 }

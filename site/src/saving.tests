@@ -5,6 +5,7 @@ test "whatever the analyst does, her study reads back" (steps: List<Change>) {
   var study = copy examples.all[each(0, 1)]
   for step in steps { changes.apply(edit study, step) }
   expect from_json(json.encode(study)) == study
+  expect from_link_code(to_link_code(study)) == study
 }
 
 test "a damaged study is refused" {

@@ -7,6 +7,7 @@ import ../quote { Quote }
 import ../words
 import ./bottleneck { Bottleneck }
 import ./obstacles { Obstacles }
+import ./sharing { ShareButtons }
 
 pub view Receipt() {
   <aside id="quote" class="panel" aria-label="Quote" tabindex="-1">
@@ -30,6 +31,7 @@ pub view Receipt() {
     } else {
       <Obstacles/>
     }
+    <ShareButtons/>
   </aside>
 }
 

@@ -1,0 +1,70 @@
+// Ways to hand the quote to someone else, and to open one that they've sent.
+import browser
+import icons { Icon }
+import router
+import widgets/dialog
+import widgets/toasts
+import ../current
+import ../examples
+import ../saving
+import ../spreadsheet
+
+const link_prefix = "study="
+
+pub view ShareButtons() {
+  <div class="row">
+    <button class="small" on.click={await copy_link()}><Icon name={icons.link}/>"Copy link"</button>
+    <button class="small" disabled={current.priced is none} on.click={download()}>
+      <Icon name={icons.download}/>"Download CSV"
+    </button>
+    <button class="small" on.click={Window.print()}><Icon name={icons.printer}/>"Print"</button>
+  </div>
+}
+
+fn copy_link() {
+  (page_address, _) = browser.window.location.href.cut('#')
+  link = "{page_address}#{link_prefix}{saving.to_link_code(current.study)}"
+  if await Clipboard.write(link) {
+    toasts.show("Copied a link to the quote as it is now.", kind: :success)
+  } else {
+    toasts.show("This browser wouldn’t copy the link.", kind: :error)
+  }
+}
+
+fn download() {
+  Files.download(File([spreadsheet.of(current.study)], "survey-quote.csv"))
+}
+
+pub view LinkOpener() {
+  task watch_address {
+    restart on router.fragment()
+
+    if router.fragment().strip_prefix(link_prefix) is some(code) { open_link(code) }
+  }
+
+  <dialog.ConfirmDialog/>
+}
+
+action open_link(code: Text) {
+  restart if running
+
+  // If the link stayed in the address, a reload would bring it back over any later work.
+  router.replace("/")
+  shared = saving.from_link_code(code) else {
+    toasts.show("That link is damaged, so your quote is unchanged.", kind: :error)
+    return
+  }
+
+  has_own_work = current.study != shared and not examples.all.has(current.study)
+  if has_own_work and not await confirm_replacing() { return }
+  current.replace(shared)
+}
+
+fn confirm_replacing() -> Bool {
+  await dialog.confirm(
+    "Open the shared quote?",
+    detail: "It will replace the one that you’re working on.",
+    accept: "Open it",
+    decline: "Keep mine",
+  )
+}

@@ -1,0 +1,54 @@
+import csv
+import test_tabs { open_tab }
+import ../helpers { enter, total }
+
+with test_tabs
+
+fn link_with_fewer_farmers() -> Text {
+  sender = open_tab("/", browser: "sender")
+  enter(sender, "Target for Family farmers", "90")
+  enter(sender, "Survey title", "Café & “farms” #2")
+  sender.click("Copy link")
+  link = sender.copied() else panic("a link was copied")
+  (_, fragment) = link.cut('#')
+  "/#{fragment else ""}"
+}
+
+test "a link opens the same quote in another browser, and only once" {
+  tab = open_tab(link_with_fewer_farmers())
+  expect total(tab) == "$6,732.00" and tab.value("Survey title") == "Café & “farms” #2"
+  enter(tab, "Question setup", "10")
+  tab.reload()
+  expect total(tab) == "$6,666.00" and not tab.is_visible("Open it")
+}
+
+test "a link asks before it replaces someone's own work" {
+  (answer, expected) = each(("Open it", "$6,732.00"), ("Keep mine", "$8,302.00"))
+  link = link_with_fewer_farmers()
+  enter(open_tab("/"), "Question setup", "10")
+  tab = open_tab(link)
+  tab.click(answer)
+  expect total(tab) == expected
+}
+
+test "a link that was cut short changes nothing" {
+  tab = open_tab(link_with_fewer_farmers().first_bytes(200))
+  expect total(tab) == "$8,368.00"
+  expect tab.is_visible("That link is damaged, so your quote is unchanged.")
+}
+
+test "the spreadsheet has the quote's lines" {
+  tab = open_tab("/")
+  tab.click("Download CSV")
+  expect csv.rows(tab.downloads()[0].text(), ',').map(row => row.join(" | ")) == [
+    "Item | Count | Price (USD) | Amount (USD)",
+    "Screening, one shared pool | 16000 | 0.40 | 6400.00",
+    "Rewards: First-time voters | 200 | 1.50 | 300.00",
+    "Rewards: Union members | 180 | 1.80 | 324.00",
+    "Rewards: Family farmers | 120 | 2.40 | 288.00",
+    "Rewards: Young veterans | 100 | 1.80 | 180.00",
+    "Rewards: General sample | 400 | 1.20 | 480.00",
+    "Question setup | 33 | 12.00 | 396.00",
+    "Total |  |  | 8368.00",
+  ]
+}
