@@ -62,11 +62,11 @@ html, body { background: var(--paper) }
 
 /* A data table that reads as lines on the paper, with no box round it. */
 .ledger { border: 0; border-radius: 0; background: none; box-shadow: none }
-.ledger :is(th, td) { height: auto; padding: 0.45rem 0.35rem; background: none; font-size: 0.84rem }
-.ledger :is(th, td):first-child { min-width: 0; padding-inline-start: 0; overflow-wrap: anywhere }
+.ledger :is(th, td) { height: auto; padding: 0.36rem 0.35rem; background: none; font-size: 0.84rem }
+.ledger :is(th, td):first-child { min-width: 5rem; padding-inline-start: 0; overflow-wrap: anywhere }
 .ledger :is(th, td):last-child { padding-inline-end: 0 }
 
-/* A name reads as a heading, and shows that it's a field when it's pointed at. */
+/* A name reads as a heading, with a dotted line to show that it can be edited. */
 .title-field {
   flex: 1;
   width: 100%;
@@ -76,7 +76,13 @@ html, body { background: var(--paper) }
   text-overflow: ellipsis;
 }
 
-.title-field:not(:hover, :focus) { border-color: transparent; background: none; box-shadow: none }
+.title-field:not(:hover, :focus) {
+  border-color: transparent;
+  background: none;
+  box-shadow: none;
+  text-decoration: underline dotted var(--input) 1px;
+  text-underline-offset: 0.3em;
+}
 
 .callout {
   display: grid;
@@ -92,3 +98,9 @@ html, body { background: var(--paper) }
 .callout h3 { font: 600 1.3rem/1.2 var(--font-heading) }
 .callout > :is(button, .row) { margin-top: 0.3rem }
 .callout.obstacle { --tone: var(--destructive) }
+
+@media print {
+  :root { --paper: white }
+  .panel { break-inside: avoid }
+  .screen-only, .panel button.icon, .audience [aria-pressed="false"] { display: none !important }
+}

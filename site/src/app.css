@@ -9,6 +9,7 @@ main {
 }
 
 .work { display: grid; grid-template-columns: minmax(0, 1fr); gap: 1.25rem }
+footer { padding-inline: 0.5rem; color: var(--muted-foreground); font-size: 0.8rem }
 
 @media screen and (width >= 68rem) {
   main { grid-template-columns: minmax(0, 1fr) 27rem }
@@ -22,3 +23,5 @@ main {
     scrollbar-width: thin;
   }
 }
+
+@media print { .side { order: -1 } }

@@ -59,5 +59,9 @@ view Worksheet() {
     <Blocks/>
     <Interviews/>
     <RateCard/>
+    <footer>
+      "This is an estimate. It assumes that groups don’t overlap, and that everyone who is invited "
+      "finishes the survey. Your quote is kept only in this browser."
+    </footer>
   </div>
 }

@@ -1,5 +1,7 @@
-import test_tabs { css, open_tab }
+import json
+import test_tabs { css, open_blank_tab, open_tab }
 import ./helpers { enter, text, total }
+import ./study { Block, Group, Rates, Study }
 
 with test_tabs
 
@@ -15,6 +17,7 @@ test "the first screen has the example's itemized quote" {
     "Question setup | 33 × $12.00 | $396.00",
   ]
   expect tab.texts(css("#total")) == ["$8,368.00"]
+  expect tab.texts(css(".running-total")) == ["Quote: $8,368.00"]
   expect tab.texts(css("#average")) == ["1,000 responses, about $8.37 each"]
 }
 
@@ -54,4 +57,41 @@ test "the reserve for bad luck is shown beside the total, and only if luck matte
   expect text(tab, "#reserve").ends_with("hold $986.80 in reserve to screen 2,467 more.")
   enter(tab, "Total responses", "20,000")
   expect text(tab, "#reserve") == ""
+}
+
+fn largest_study() -> Study {
+  rates = Rates { screening: 1000, hourly_reward: 1000, minimum_reward: 1000, setup: 1000 }
+  var largest = Study { responses: 100_000, rates }
+  for id in 0..12 {
+    name = "Left-handed lighthouse keepers of the northern coast, zone {id}"
+    largest.groups.push(Group {
+      id,
+      name,
+      target: if id == 0 { 99_989 } else { 1 },
+      frequency: 0.01,
+    })
+  }
+
+  for id in 0..40 {
+    largest.blocks.push(Block { id, name: "", questions: 200, kind: :written })
+  }
+
+  largest
+}
+
+test "the largest study is priced to the cent, and fits a phone" {
+  set_time_limit(120s)
+  tab = open_blank_tab()
+  tab.store(:local, "study", json.encode(largest_study()))
+  tab.visit("/")
+
+  // That's 999,890,000 screened at $1,000, 100,000 rewards of $133,333.34, and 8,000 questions.
+  expect total(tab) == "$1,013,231,334,000.00"
+  tab.resize(360, 800)
+  expect not tab.overflows_horizontally(css("html"))
+}
+
+test "random use breaks nothing" {
+  set_time_limit(120s)
+  open_tab("/").run_random_steps(60)
 }

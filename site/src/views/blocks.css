@@ -3,7 +3,7 @@ li { margin: 0; padding-block: 0.7rem 0.85rem; border-bottom: 1px solid var(--bo
 
 .fields {
   display: grid;
-  grid-template-columns: minmax(0, 1fr) 8rem 13.5rem 7rem 2.25rem;
+  grid-template-columns: minmax(0, 1fr) 8.5rem 12rem 7rem 2.25rem;
   align-items: center;
   gap: 0.35rem 0.5rem;
 }
@@ -42,7 +42,7 @@ select { width: 100%; min-width: 0 }
 }
 
 @media (width < 42rem) {
-  .fields { grid-template-columns: 8rem minmax(0, 1fr) 7rem 2.25rem }
+  .fields { grid-template-columns: 8.5rem minmax(0, 1fr) 7rem 2.25rem }
   .title-field { grid-column: 1 / 3 }
   .cost { grid-area: 1 / 3 }
   .fields button { grid-area: 1 / 4 }

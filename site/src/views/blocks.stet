@@ -26,7 +26,7 @@ pub view Blocks() {
         <li class="muted">"There are no questions yet, so everyone gets the minimum reward."</li>
       }
     </ul>
-    <div class="row">
+    <div class="row screen-only">
       <button disabled={@is_full} on.click={add_block()}>
         <Icon name={icons.plus}/>"Add a block"
       </button>
@@ -69,7 +69,7 @@ view BlockRow(block: Block, cost: Usd?) {
         on.change={change(:kind(value))}
       >
         for kind in QuestionKind.all {
-          <option value={kind.name}>"{kind.label}, {kind.seconds} s each"</option>
+          <option value={kind.name}>"{kind.label} ({kind.seconds} s)"</option>
         }
       </select>
       <p class="cost">

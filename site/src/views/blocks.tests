@@ -18,7 +18,7 @@ test "a new block is paid for only by those who see it" {
   expect tab.is_focused("Name of block 6")
   enter(tab, "Name of block 6", "Service")
   enter(tab, "Questions in Service", "2")
-  tab.type("Kind of question in Service", "Written answer, 60 s each")
+  tab.type("Kind of question in Service", "Written answer (60 s)")
 
   // Setting it up costs $24, and its two minutes cost $0.60 a person.
   expect total(tab) == "$8,992.00"

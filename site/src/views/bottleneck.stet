@@ -33,7 +33,7 @@ view Suggestion(suggestion: WhatIf) {
     <strong>{words.saving(suggestion.saving)}</strong>
     "."
   </p>
-  <div class="row">
+  <div class="row screen-only">
     // The second click of a double click would take the next suggestion, unread.
     <button
       class="primary"

@@ -26,7 +26,7 @@ pub view Groups() {
         "fills only one target, so you may have to screen more than this quote says."
       </p>
     }
-    <div class="row">
+    <div class="row screen-only">
       <button disabled={@is_full} on.click={add_group()}>
         <Icon name={icons.plus}/>"Add a group"
       </button>

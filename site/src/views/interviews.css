@@ -15,6 +15,7 @@ section :global(.timeline-column) { width: 54%; max-width: 0 }
   print-color-adjust: exact;
 }
 
+.timeline :not(.shared) { box-shadow: inset 0 -3px var(--tone) }
 .timeline .shared { background: var(--accent) }
 
 @media (width < 42rem) {

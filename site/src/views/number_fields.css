@@ -6,8 +6,8 @@ input { width: 100%; min-width: 0; text-align: end; font-variant-numeric: tabula
 .hint {
   position: absolute;
   z-index: 2;
-  inset: calc(100% + 4px) 0 auto auto;
-  width: max(100%, 7.5rem);
+  inset: calc(100% + 4px) auto auto 0;
+  width: max(100%, 9.5rem);
   padding: 0.4rem 0.55rem;
   border-radius: 6px;
   background: var(--destructive-fill);

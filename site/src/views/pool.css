@@ -3,7 +3,8 @@ em { color: var(--primary-text); font-style: normal }
 b { color: var(--foreground) }
 
 figure { margin: 0 }
-figure.unpriced { opacity: 0.35; filter: grayscale(1) }
+.unpriced svg { opacity: 0.35; filter: grayscale(1) }
+.unpriced figcaption { visibility: hidden }
 figcaption, .sharing { color: var(--muted-foreground); font-size: 0.8rem }
 svg { display: block; width: 100%; margin-bottom: 0.4rem }
 rect { fill: var(--tone); opacity: 0.1 }

@@ -17,5 +17,6 @@ header input { margin-inline-end: -0.5rem; text-align: end }
   border-top: 3px double var(--foreground);
 }
 
+.total div { flex: 1 1 7rem }
 .total small { display: block; color: var(--muted-foreground) }
-.total output { font: 600 2.1rem/1.1 var(--font-heading) }
+.total output { font: 600 2.1rem/1.1 var(--font-heading); overflow-wrap: anywhere }

@@ -12,7 +12,7 @@ import ../spreadsheet
 const link_prefix = "study="
 
 pub view ShareButtons() {
-  <div class="row">
+  <div class="row screen-only">
     <button class="small" on.click={await copy_link()}><Icon name={icons.link}/>"Copy link"</button>
     <button class="small" disabled={current.priced is none} on.click={download()}>
       <Icon name={icons.download}/>"Download CSV"

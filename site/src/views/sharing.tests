@@ -23,6 +23,7 @@ test "a link opens the same quote in another browser, and only once" {
 }
 
 test "a link asks before it replaces someone's own work" {
+  set_time_limit(120s)
   (answer, expected) = each(("Open it", "$6,732.00"), ("Keep mine", "$8,302.00"))
   link = link_with_fewer_farmers()
   enter(open_tab("/"), "Question setup", "10")

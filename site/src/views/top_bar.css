@@ -21,14 +21,9 @@ h1 {
 }
 
 h1 :global(svg) { color: var(--primary-text) }
-.running-total { margin-inline: 0.5rem; font-weight: 600; white-space: nowrap }
-
-/* On a wide screen the quote itself is always in view. */
-@media (width >= 68rem) { .running-total { display: none } }
+.running-total { margin-inline: 0.5rem; font-weight: 600; line-height: 1.15; overflow-wrap: anywhere }
 
 @media (width < 34rem) {
-  h1 { font-size: 0.9rem }
+  h1 { width: min-content; font-size: 0.9rem }
   h1 :global(svg) { display: none }
 }
-
-@media print { header { display: none } }

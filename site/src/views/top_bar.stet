@@ -8,7 +8,7 @@ import ../study { Study }
 import ../words
 
 pub view TopBar() {
-  <header>
+  <header class="screen-only">
     <h1><Icon name={icons.funnel}/><span>"Survey Sample Quote"</span></h1>
     <a class="running-total" href="#quote">
       if current.priced is some(priced) {

@@ -10,7 +10,7 @@ import ./price_curve { PriceCurve }
 
 pub view TradeOff() {
   if current.lever is some(lever) and current.priced is some(priced) {
-    <section id="trade-off" class="panel tone-{lever.group.id}">
+    <section id="trade-off" class="panel screen-only tone-{lever.group.id}">
       <hgroup>
         <h2>"What if you asked for fewer {words.names(current.bottlenecks)}?"</h2>
         <p>
