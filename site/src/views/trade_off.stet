@@ -4,7 +4,7 @@ import ../current
 import ../quote { Quote }
 import ../relaxing { Lever, WhatIf }
 import ../screening
-import ../study { Headcount }
+import ../study { Headcount, Study }
 import ../words
 import ./price_curve { PriceCurve }
 
@@ -78,8 +78,10 @@ view Outcome(lever: Lever, target: Headcount, before: Quote, tried: WhatIf) {
   <dl>
     <dt>"Screened"</dt>
     <dd>"{before.screened.with_commas()} → {tried.quote.screened.with_commas()}"</dd>
-    <dt>"Their margin of error"</dt>
-    <dd>"{margin(lever.group.target)} → {margin(target)}"</dd>
+    <dt>
+      if current.bottlenecks.size == 1 { "Their margin of error" } else { "Widest margin of error" }
+    </dt>
+    <dd>"{widest_margin(current.study)} → {widest_margin(tried.study)}"</dd>
     <dt>"Bottleneck"</dt>
     <dd>
       if @next.is_empty() { "None" } else { "{words.names(@next)}" }
@@ -87,4 +89,9 @@ view Outcome(lever: Lever, target: Headcount, before: Quote, tried: WhatIf) {
   </dl>
 }
 
-fn margin(responses: Int) -> Text { "±{chance.margin_of_error(responses).to_fixed(1)}%" }
+// The margin that the smallest of the present bottlenecks has in this study.
+fn widest_margin(study: Study) -> Text {
+  affected = study.groups.filter(group => current.bottlenecks.any(other => other.id == group.id))
+  smallest = affected.min_by(group => group.target) else panic("there's a bottleneck to relax")
+  "±{chance.margin_of_error(smallest.target).to_fixed(1)}%"
+}

@@ -48,3 +48,9 @@ test "a lower target that costs more isn't called a saving" {
   expect tab.is_visible("It would add") and text(tab, "#saving") == "$72.00"
   expect text(tab, "#bottleneck strong") == "cost $72.00 more"
 }
+
+test "when groups tie, the margin of error is the smallest one's" {
+  tab = open_tab("/")
+  tab.click("Relax the bottleneck")
+  expect tab.texts(css("#trade-off dd"))[1] == "±12.7% → ±17.9%"
+}
