@@ -75,6 +75,11 @@ pub fn what_if(study: Study, lever: Lever, target: Headcount) -> WhatIf? {
       and before.total - found.quote.total == found.saving
   }
 
+  // Relaxing never takes a study's price away, or makes its pool larger.
+  claim if quote.price(study) is some(now) {
+    result is some(found) and found.quote.screened <= now.screened
+  }
+
   before = try quote.price(study)
   relaxed = relax(study, lever, target)
   after = try quote.price(relaxed)
