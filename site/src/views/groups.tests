@@ -7,6 +7,7 @@ test "each group shows how many people fill it, and the bottleneck is marked" {
   tab = open_tab("/")
   expect text(tab, ".need b")
     == "1,000 people | 2,500 people | 4,000 people | 16,000 people | 8,000 people"
+  expect text(tab, ".tone-2 .need small") == "1 in 133 qualifies"
   expect text(tab, "#general") == "600 from groups, 400 from anyone"
   expect text(tab, ".groups .tone-2 .badge") == "Bottleneck"
     and tab.count(css(".groups .badge")) == 1

@@ -17,6 +17,7 @@ test "targets that don't fit can be given room" {
   tab = open_tab("/")
   enter(tab, "Total responses", "599")
   expect text(tab, "#general") == "1 short of the groups’ targets" and total(tab) == ""
+  expect text(tab, ".obstacle p").contains("add up to 600, but the whole sample is 599.")
   tab.click("Ask for 600 responses")
   expect total(tab) == "$7,888.00"
 }

@@ -54,3 +54,12 @@ test "when groups tie, the margin of error is the smallest one's" {
   tab.click("Relax the bottleneck")
   expect tab.texts(css("#trade-off dd"))[1] == "±12.7% → ±17.9%"
 }
+
+test "the chart sets screening apart from the rest, and its caption gives the bend" {
+  tab = open_tab("/")
+  points = tab.attribute(css("polygon.others"), "points") else ""
+
+  // Rewards and setup come to $1,825.20 at a target of 1, and $1,968.00 at 120.
+  expect points.starts_with("0,100 0.0,82.6 ") and points.ends_with(" 100.0,81.2 100,100")
+  expect text(tab, "#trade-off hgroup p").ends_with("Family farmers is down to 60.")
+}
