@@ -1,12 +1,10 @@
 // How figures and lists are written on the page.
-import ./study { Frequency, Group, Percent, Study, Usd }
+import ./study { Frequency, Group, Study, Usd }
 
 pub fn money(amount: Usd) -> Text {
   sign = if amount < 0 { "−" } else { "" }
   "{sign}${amount.abs().text().with_commas()}"
 }
-
-pub fn percent(share: Percent) -> Text { "{share.text().without_trailing_zeros()}%" }
 
 // Such as "1 in 133". Odds under 1 in 100 have a decimal, so that 8% isn't called 1 in 13.
 pub fn odds(frequency: Frequency) -> Text {
@@ -49,6 +47,5 @@ pub fn lowered_targets(before: Study, after: Study) -> Text {
 }
 
 expect money(1234.5) == "$1,234.50" and money(-0.05) == "−$0.05"
-expect percent(0.5) == "0.5%" and percent(100) == "100%"
 expect length(0) == "0 s" and length(120) == "2 min" and length(135) == "2 min 15 s"
 expect odds(8) == "1 in 12.5" and odds(0.03) == "1 in 3,333" and odds(0) == "nobody"
