@@ -44,6 +44,25 @@ test "the page says so if what was saved can't be read" {
   expect total(tab) == "$8,368.00" and tab.is_visible(css("#unreadable"))
 }
 
+test "a saved study isn't opened if a block's audience has a group that's gone" {
+  stray = Block { id: 0, name: "", questions: 5, kind: :choice, audience: :only([:group(0)]) }
+  tab = open_tab("/")
+  tab.store(:local, "study", json.encode(Study { responses: 1000, blocks: [stray] }))
+  tab.reload()
+  expect total(tab) == "$8,368.00" and tab.is_visible(css("#unreadable"))
+}
+
+test "a group that one tab adds doesn't get the blocks of one that another tab removed" {
+  (first, second) = (open_tab("/"), open_tab("/"))
+  first.type("Target for Family farmers", "90")
+  second.click("Remove Family farmers")
+  first.click("Add a group")
+  for tab in [first, second] {
+    expect text(tab, ".timeline.tone-2 span") == "Top issues | About you"
+    expect total(tab) == "$5,024.00"
+  }
+}
+
 test "the quote still works if the browser can't save it" {
   tab = open_tab("/")
   tab.set_storage_full(true)

@@ -1,7 +1,8 @@
 // Every way in which the analyst can change a study.
+import ./interview { sees }
 import ./study {
   Audience, Block, BlockId, Frequency, Group, GroupId, Headcount, QuestionCount, QuestionKind,
-  Rates, Segment, Study,
+  Rates, Segment, Study, has_segment, is_sound,
 }
 
 pub type GroupChange = name(Text) | target(Headcount) | frequency(Frequency)
@@ -24,8 +25,50 @@ pub type Change =
   | remove_block(BlockId)
   | rates(Rates)
 
+spec fn is_picked(segment: Segment, block: Block) -> Bool {
+  block.audience is :only(picked) and picked.has(segment)
+}
+
 // A change does nothing if it names a row that has gone, as when another tab has just removed it.
 pub fn apply(edit study: Study, change: Change) {
+  claim if is_sound(old study) { is_sound(study) }
+
+  // A new group sees only the blocks for everyone, even if it has a removed group's id.
+  claim if is_sound(old study) {
+    every group in study.groups {
+      has_segment(old study, :group(group.id)) or every block in study.blocks {
+        sees(:group(group.id), block) == (block.audience == :everyone)
+      }
+    }
+  }
+
+  // Removing a group leaves the others, and what they see, as they were.
+  claim if change is :remove_group(id) {
+    study.groups == (old study).groups.filter(group => group.id != id)
+      and study.blocks.size == (old study).blocks.size
+      and every i, block in (old study).blocks {
+        study.blocks[i] == Block { ..block, audience: study.blocks[i].audience }
+          and every other: Segment {
+            other == :group(id) or sees(other, study.blocks[i]) == sees(other, block)
+          }
+      }
+  }
+
+  // Picking a segment changes only that block, and only whether it's picked for that segment.
+  claim if is_sound(old study)
+      and change is :block(id, :toggle(picked))
+      and has_segment(old study, picked) {
+    study == Study { ..old study, blocks: study.blocks }
+      and study.blocks.size == (old study).blocks.size
+      and every i, block in (old study).blocks {
+        study.blocks[i] == Block { ..block, audience: study.blocks[i].audience }
+          and every segment: Segment {
+            has_changed = is_picked(segment, study.blocks[i]) != is_picked(segment, block)
+            has_changed == (block.id == id and segment == picked)
+          }
+      }
+  }
+
   match change {
     :title(title) => study.title = title
     :responses(count) => study.responses = count
@@ -45,6 +88,8 @@ pub fn apply(edit study: Study, change: Change) {
 }
 
 fn lowest_unused(ids: [Int]) -> Int {
+  claim not ids.has(result)
+
   var id = 0
   while ids.has(id) { id += 1 }
   id

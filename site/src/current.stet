@@ -37,6 +37,9 @@ pub live suggestion = if @lever is some(found) {
   none
 }
 
+// Each way of getting a study is proved to keep this. Page tests check that there's no other way.
+tested claim saving.has_sound_ids(@study)
+
 // Makes a change that's part of some typing, which `end_step` finishes.
 pub fn type_in(change: Change) {
   if @before_typing is none { @before_typing = @study }

@@ -1,5 +1,5 @@
 // Studies to start from. Their frequencies and rates are made up.
-import ./study { Block, Group, Rates, Study }
+import ./study { Block, Group, Rates, Study, is_sound }
 
 pub const voters = Study {
   title: "Statewide voter priorities",
@@ -68,3 +68,5 @@ const clinics = Study {
 pub const all: List<Study> = [voters, clinics]
 
 pub const blank = Study { responses: 1000 }
+
+claim is_sound(blank) and every example in all { is_sound(example) }

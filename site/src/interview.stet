@@ -4,6 +4,9 @@ import ./study { Block, Blocks, Rates, Segment, Usd }
 pub type Seconds = Int where 0 <= it <= study.max_blocks * study.max_questions * 60
 
 pub fn sees(segment: Segment, block: Block) -> Bool {
+  claim result
+    == (block.audience == :everyone or (block.audience is :only(picked) and picked.has(segment)))
+
   match block.audience {
     :everyone => true
     :only(segments) => segments.has(segment)

@@ -1,10 +1,12 @@
 // Reads a study that was saved or sent in a link, which anyone may have edited since.
 import codec
 import json
-import ./study { Study }
+import ./study { Study, is_sound }
 
 // The views tell rows apart by their ids, and an unused id may be given to a new group.
 pub fn has_sound_ids(study: Study) -> Bool {
+  claim result == is_sound(study)
+
   segments = study.segments()
   Set.of(study.groups.map(group => group.id)).size == study.groups.size
     and Set.of(study.blocks.map(block => block.id)).size == study.blocks.size
@@ -15,6 +17,8 @@ pub fn has_sound_ids(study: Study) -> Bool {
 }
 
 pub fn from_json(text: Str) -> Study? {
+  claim if result is some(opened) { is_sound(opened) }
+
   study = try json.try_decode<Study>(text)
   if has_sound_ids(study) { study } else { none }
 }
@@ -22,6 +26,14 @@ pub fn from_json(text: Str) -> Study? {
 pub fn to_link_code(study: Study) -> Text { codec.base64_url(json.encode(study)) }
 
 pub fn from_link_code(code: Str) -> Study? {
+  claim if result is some(opened) { is_sound(opened) }
+
   bytes = try codec.from_base64(code)
   from_json(try bytes.utf8())
+}
+
+pub proof fn a_sound_study_reads_back(study: Study) {
+  require is_sound(study)
+  claim from_json(json.encode(study)) == study
+  claim from_link_code(to_link_code(study)) == study
 }

@@ -63,6 +63,36 @@ pub data Study {
 
 pub Study is Json
 
+pub spec fn has_segment(study: Study, segment: Segment) -> Bool {
+  if segment is :group(id) {
+    any group in study.groups { group.id == id }
+  } else {
+    true
+  }
+}
+
+pub spec fn has_distinct_groups(study: Study) -> Bool {
+  every i, a in study.groups {
+    every j, b in study.groups { i == j or a.id != b.id }
+  }
+}
+
+// An audience goes by id. If two groups shared one, or a new group got one that an audience still
+// named, then a group would be paid for blocks that nobody chose to show it.
+pub spec fn is_sound(study: Study) -> Bool {
+  has_distinct_blocks = every i, a in study.blocks {
+    every j, b in study.blocks { i == j or a.id != b.id }
+  }
+
+  audiences_exist = every block in study.blocks {
+    if block.audience is :only(chosen) {
+      every segment in chosen { has_segment(study, segment) }
+    }
+  }
+
+  has_distinct_groups(study) and has_distinct_blocks and audiences_exist
+}
+
 // How many of the responses are set aside for groups.
 pub fn Study.reserved(self) -> Int { @groups.sum(group => group.target) }
 
@@ -79,6 +109,8 @@ pub fn Block.label(self) -> Text {
 }
 
 pub fn Study.segments(self) -> List<Segment> {
+  claim every segment: Segment { result.has(segment) == has_segment(self, segment) }
+
   @groups.map(group => Segment.group(group.id)) + [Segment.general]
 }
 
