@@ -1,13 +1,36 @@
 // What would be saved by asking less of the bottleneck.
 import ./quote { Quote }
-import ./screening { People }
-import ./study { Group, Headcount, Study, Usd }
+import ./screening { People, fills_group }
+import ./study { Group, Headcount, Study, Usd, is_sound }
 
 // Relaxing the bottleneck can bring the pool down to `floor`, and no lower. `suggested` is the
 // highest target that gets it there.
 pub data Lever { group: Group, floor: People, suggested: Headcount }
+  where group.frequency > 0 and suggested < group.target
 
 pub data WhatIf { study: Study, quote: Quote, saving: Usd }
+
+// Whether this many strangers are expected to include `target` of the group, and not one more.
+spec fn is_most_found(target: Int, people: Int, group: Group) -> Bool {
+  target * 10_000 <= people * group.frequency.units < (target + 1) * 10_000
+}
+
+// Whether this many strangers would do, if each bottleneck were asked for just one response.
+spec fn could_do_with(people: Int, study: Study) -> Bool {
+  people >= study.responses and every group in study.groups {
+    if screening.bottlenecks(study).has(group) {
+      people * group.frequency.units >= 10_000
+    } else {
+      fills_group(people, group)
+    }
+  }
+}
+
+spec fn differ_only_in_targets(a: Study, b: Study) -> Bool {
+  b == Study { ..a, groups: b.groups }
+    and b.groups.size == a.groups.size
+    and every i, group in a.groups { b.groups[i] == Group { ..group, target: b.groups[i].target } }
+}
 
 // The largest target that this many strangers would fill, up to the group's own and at least 1.
 fn target_within(people: People, group: Group) -> Headcount {
@@ -34,6 +57,14 @@ fn fully_relaxed(study: Study) -> Study {
 // with the largest target, which moves the pool in the finest steps.
 pub fn lever(study: Study) -> Lever? {
   claim if result is some(found) { screening.bottlenecks(study).has(found.group) }
+  claim (result is not none)
+    == (screening.pool(study) is some(now) and could_do_with(now - 1, study))
+  claim if result is some(found) {
+    could_do_with(found.floor, study)
+      and not could_do_with(found.floor - 1, study)
+      and is_most_found(found.suggested, found.floor, found.group)
+      and every tied in screening.bottlenecks(study) { tied.target <= found.group.target }
+  }
 
   bottlenecks = screening.bottlenecks(study)
   if bottlenecks.any(group => group.target == 1) { return none }
@@ -42,9 +73,13 @@ pub fn lever(study: Study) -> Lever? {
   Lever { group, floor, suggested: target_within(floor, group) }
 }
 
+spec fn is_lever_of(study: Study, found: Lever) -> Bool { lever(study) == found }
+
 // Gives the lever's group a lower target. Any group that ties with it comes down too, and no
 // further than helps, since the pool would otherwise stay as it is.
 pub fn relax(study: Study, lever: Lever, target: Headcount) -> Study {
+  spec is_offered = is_sound(study) and is_lever_of(study, lever) and target <= lever.group.target
+
   // Only the bottlenecks' targets change, and none of them goes up.
   claim result == Study { ..study, groups: result.groups }
     and result.groups.size == study.groups.size
@@ -52,6 +87,28 @@ pub fn relax(study: Study, lever: Lever, target: Headcount) -> Study {
     result.groups[i] == Group { ..group, target: result.groups[i].target }
       and result.groups[i].target <= group.target
       and (result.groups[i] == group or screening.bottlenecks(study).has(group))
+  }
+
+  claim if is_sound(study) { is_sound(result) }
+
+  // The lever's group gets just the target that was asked for.
+  claim if is_offered {
+    every i, group in study.groups { group != lever.group or result.groups[i].target == target }
+  }
+
+  // The pool is what that target needs, until it reaches the floor.
+  claim if is_offered {
+    screening.people_to_fill(Group { ..lever.group, target }) is some(needed)
+      and screening.pool(result) == max(needed, lever.floor)
+  }
+
+  // A group that tied keeps every response that the smaller pool can give it.
+  claim if is_offered and screening.pool(result) is some(smaller) {
+    every i, group in study.groups {
+      if group != lever.group and screening.bottlenecks(study).has(group) {
+        is_most_found(result.groups[i].target, smaller, group)
+      }
+    }
   }
 
   bottlenecks = screening.bottlenecks(study)
@@ -63,7 +120,28 @@ pub fn relax(study: Study, lever: Lever, target: Headcount) -> Study {
     Group { ..group, target: target_within(room, group) }
   })
 
-  Study { ..study, groups }
+  relaxed = Study { ..study, groups }
+  spec enough = max(people, lever.floor)
+  proof if is_offered {
+    prove screening.pool(study) is some(now) and enough <= now
+    prove every i, group in study.groups {
+      if group.id == lever.group.id {
+        relaxed.groups[i] == Group { ..lever.group, target }
+      } else if bottlenecks.has(group) {
+        is_most_found(relaxed.groups[i].target, enough, group)
+      } else {
+        relaxed.groups[i] == group and fills_group(lever.floor, group)
+      }
+    }
+
+    prove every i, group in study.groups { fills_group(enough, relaxed.groups[i]) }
+    prove screening.fills_study(enough, relaxed)
+    prove not screening.fills_study(lever.floor - 1, relaxed)
+    prove not screening.fills_study(people - 1, relaxed)
+    screening.the_least_that_fills_is_the_pool(relaxed, enough)
+  }
+
+  relaxed
 }
 
 pub fn what_if(study: Study, lever: Lever, target: Headcount) -> WhatIf? {
@@ -86,10 +164,51 @@ pub fn what_if(study: Study, lever: Lever, target: Headcount) -> WhatIf? {
   WhatIf { study: relaxed, saving: before.total - after.total, quote: after }
 }
 
+// The suggestion shrinks the pool, and any higher target would shrink it less.
+pub proof fn the_suggestion_gives_up_no_more_than_it_must(
+  study: Study,
+  found: Lever,
+  higher: Headcount,
+) {
+  require is_sound(study) and lever(study) == found
+  claim screening.pool(study) is some(now) and found.floor < now
+  claim screening.pool(relax(study, found, found.suggested)) == found.floor
+  claim if found.suggested < higher <= found.group.target {
+    screening.pool(relax(study, found, higher)) is some(people) and people > found.floor
+  }
+}
+
+// The analyst never misses a smaller pool that she could have had by typing targets herself. With a
+// lever, no targets for the bottlenecks beat its floor. Without one, no targets at all help.
+pub proof fn no_other_targets_do_better(study: Study, other: Study) {
+  require differ_only_in_targets(study, other)
+
+  spec changes_only_bottlenecks = every i, group in study.groups {
+    other.groups[i] == group or screening.bottlenecks(study).has(group)
+  }
+
+  claim if lever(study) is some(found) and changes_only_bottlenecks {
+    screening.pool(other) is some(people) and people >= found.floor
+  }
+
+  claim if lever(study) is none and screening.pool(study) is some(now) {
+    screening.pool(other) is some(people) and people >= now
+  }
+}
+
 // Enough targets to draw the price from, in order. They include both ends, and the bend.
 pub fn Lever.sample_targets(self) -> List<Headcount> {
+  claim result.has(1) and result.has(@suggested) and result.has(@group.target)
+  claim every target in result { target <= @group.target }
+  claim every i in 1..result.size { result[i - 1] <= result[i] }
+
   steps = min(32, @group.target)
   var targets = Set.of([1, Int(@suggested), min(@suggested + 1, @group.target)])
-  for step in 1..=steps { targets.add(@group.target * step / steps) }
+  for step in 1..=steps {
+    invariant every target in targets { target <= @group.target }
+
+    targets.add(@group.target * step / steps)
+  }
+
   targets.keys().sorted().filter_map(target => Headcount.of(target))
 }

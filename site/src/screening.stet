@@ -41,6 +41,11 @@ pub fn pool(study: Study) -> People? {
   people
 }
 
+pub proof fn the_least_that_fills_is_the_pool(study: Study, people: Int) {
+  require fills_study(people, study) and not fills_study(people - 1, study)
+  claim pool(study) is some(found) and found == people
+}
+
 // Returns the groups that would fall short if the pool had one person fewer. Several may tie. There
 // are none if the pool is no larger than the number of responses, since no target then adds to it.
 pub fn bottlenecks(study: Study) -> List<Group> {
