@@ -46,22 +46,82 @@ test "relaxing can cost more, if the general sample has the longer interview" {
   expect tried(study, 60).saving == -72
 }
 
+// The pool, found by approaching one stranger after another. It shares no code with `screening`.
+fn counted_pool(study: Study) -> Int {
+  var people = Int(study.responses)
+  while study.groups.any(group => is_short(group, people)) { people += 1 }
+  people
+}
+
+fn is_short(group: Group, people: Int) -> Bool {
+  people * group.frequency.units / 10_000 < group.target
+}
+
+// Each group is given as its target, and its frequency in hundredths of a percent.
+fn study_of(responses: Headcount, groups: [(Int, Int)]) -> Study {
+  var study = Study { responses }
+  for id, (target, units) in groups {
+    study.groups.push(Group { id, name: "", target, frequency: Percent.units(units) })
+  }
+
+  study
+}
+
+type Outcome = no_bottleneck | cannot_shrink | one_relaxed | several_relaxed
+
+// Checks the lever against counted pools, and returns which kind of study this was.
+fn check_lever(study: Study) -> Outcome {
+  now = counted_pool(study)
+  slowest = study.groups.filter(group => now > study.responses and is_short(group, now - 1))
+  var least = copy study
+  for group in slowest { least.groups[group.id].target = 1 }
+  smallest = counted_pool(least)
+  if smallest == now {
+    expect lever(study) is none
+    return if slowest.is_empty() { :no_bottleneck } else { :cannot_shrink }
+  }
+
+  found = lever(study) else panic("the pool can shrink, so there's a lever")
+  best = tried(study, found.suggested)
+  expect slowest.has(found.group)
+  expect found.floor == smallest and best.quote.screened == smallest
+  expect counted_pool(best.study) == smallest
+  expect best.study.groups[found.group.id].target == found.suggested
+  expect found.suggested < found.group.target
+  expect best.quote.screened < tried(study, found.suggested + 1).quote.screened
+
+  // With no blocks, everyone has the same reward, so only screening is saved.
+  expect best.saving == study.rates.screening * (now - smallest)
+  for group in slowest {
+    var one_more = copy best.study
+    one_more.groups[group.id].target += 1
+    expect counted_pool(one_more) > smallest
+  }
+
+  if slowest.size == 1 { :one_relaxed } else { :several_relaxed }
+}
+
 // Small numbers make ties and near ties common.
 type Small = Int where 1 <= it <= 12
 
-test "the suggestion shrinks the pool, and one response more would shrink it less" (
+test "the suggestion reaches the smallest pool, and one response more wouldn't" (
   a: (Small, Small),
   b: (Small, Small),
   c: (Small, Small),
 ) {
-  var study = Study { responses: 100 }
-  for id, (target, units) in [a, b, c] {
-    study.groups.push(Group { id, name: "", target, frequency: Percent.units(units * 25) })
+  _ = check_lever(study_of(100, [a, b, c].map(((target, units)) => (Int(target), units * 25))))
+}
+
+test "every small pair of groups is relaxed as far as helps, or rightly left alone" {
+  var groups = List<(Int, Int)>()
+  for target in 1..=4 {
+    for units in [1000, 2000, 3000, 3333, 9999, 10_000] { groups.push((target, units)) }
   }
 
-  found = lever(study) else return
-  best = tried(study, found.suggested)
-  expect best.study.groups[found.group.id].target == found.suggested
-  expect found.suggested < found.group.target
-  expect best.quote.screened < tried(study, found.suggested + 1).quote.screened
+  var seen = Set<Outcome>()
+  for a in groups {
+    for b in groups { seen.add(check_lever(study_of(a.0 + b.0, [a, b]))) }
+  }
+
+  expect seen.size == Outcome.all.size
 }
