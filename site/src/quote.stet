@@ -19,7 +19,7 @@ pub data Quote {
 }
 
 pub fn impossible_groups(study: Study) -> List<Group> {
-  claim every group in study.groups { result.has(group) == (group.frequency == 0) }
+  claim result == study.groups.filter(group => group.frequency == 0)
 
   study.groups.filter(group => screening.people_to_fill(group) is none)
 }
@@ -70,6 +70,7 @@ pub fn price(study: Study) -> Quote? {
 
   claim if result is some(quote) {
     quote.rewards == reward_lines(study)
+      and quote.questions == study.blocks.sum(block => block.questions)
       and quote.setup == study.rates.setup * study.blocks.sum(block => block.questions)
       and quote.total
         == quote.screening + quote.rewards.sum(line => line.reward * line.respondents) + quote.setup

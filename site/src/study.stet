@@ -101,6 +101,8 @@ pub fn Study.reserved(self) -> Int { @groups.sum(group => group.target) }
 pub fn Study.unreserved(self) -> Int { @responses - @reserved() }
 
 pub fn Group.label(self) -> Text {
+  claim @name.is_blank() or result == @name.trim()
+
   if @name.is_blank() { "Group {@id + 1}" } else { @name.trim() }
 }
 
@@ -115,6 +117,11 @@ pub fn Study.segments(self) -> List<Segment> {
 }
 
 pub fn Study.label_of(self, segment: Segment) -> Text {
+  claim if segment == :general { result == "General sample" }
+  claim if has_distinct_groups(self) {
+    every group in @groups { segment != :group(group.id) or result == group.label() }
+  }
+
   :group(id) = segment else return "General sample"
   group = @groups.first_where(other => other.id == id) else panic("the group is in the study")
   group.label()
