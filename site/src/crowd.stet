@@ -10,9 +10,17 @@ const max_dots = 800
 pub data Crowd { people_per_dot: Int, dots: List<Segment?> }
 
 // A segment has `count` dots, among the first `reach` of the crowd.
-type Search { segment: Segment, count: Int, reach: Int }
+type Search { segment: Segment, count: Int, reach: Int } where 0 <= count <= reach
 
 pub fn of(study: Study) -> Crowd {
+  claim never panics
+
+  // The dots stand for the whole pool, with none to spare.
+  claim 1 <= result.dots.size <= max_dots
+  claim (result.dots.size - 1) * result.people_per_dot
+    < screening.pool_for_the_possible(study)
+    <= result.dots.size * result.people_per_dot
+
   pool = screening.pool_for_the_possible(study)
   people_per_dot = pool.ceil_div(max_dots)
   var dots: List<Segment?> = List.filled(pool.ceil_div(people_per_dot), none)
@@ -26,6 +34,11 @@ pub fn of(study: Study) -> Crowd {
 }
 
 fn searches(study: Study, people_per_dot: Int) -> List<Search> {
+  require people_per_dot > 0
+  claim every search in result {
+    search.reach <= screening.pool_for_the_possible(study).ceil_div(people_per_dot)
+  }
+
   var found = study.groups.filter_map(group => {
     people = try screening.people_to_fill(group)
     some(Search {
@@ -47,6 +60,9 @@ fn searches(study: Study, people_per_dot: Int) -> List<Search> {
 // Puts a dot somewhere in each equal stretch of the search, and the last one at its very end. The
 // seed is fixed, so that a study always has the same picture.
 fn scatter(edit dots: List<Segment?>, search: Search) {
+  require search.reach <= dots.size <= max_dots
+  claim dots.size == old dots.size
+
   var generator = random.new(if search.segment is :group(id) { u64(id) + 1 } else { 0 })
   for i in 0..search.count {
     offset = if i == search.count - 1 { search.reach - 1 } else { generator.below(search.reach) }

@@ -3,6 +3,9 @@ import ./study { Block, Blocks, Rates, Segment, Usd }
 
 pub type Seconds = Int where 0 <= it <= study.max_blocks * study.max_questions * 60
 
+// The longest interview takes under 134 hours.
+pub type Reward = Usd where 0 <= it.units <= 134 * study.max_rate * 100
+
 pub fn sees(segment: Segment, block: Block) -> Bool {
   claim result
     == (block.audience == :everyone or (block.audience is :only(picked) and picked.has(segment)))
@@ -28,7 +31,7 @@ pub fn length(segment: Segment, blocks: Blocks) -> Seconds {
 }
 
 // Pays the hourly rate, rounded up to a cent, or the minimum if that's more.
-pub fn reward(seconds: Seconds, rates: Rates) -> Usd {
+pub fn reward(seconds: Seconds, rates: Rates) -> Reward {
   // Nobody is underpaid, and a cent less would underpay them.
   claim result >= rates.minimum_reward
     and result.units * 3600 >= rates.hourly_reward.units * seconds

@@ -3,7 +3,7 @@ import fields
 import ./interview
 import ./quote
 import ./screening { fills_study }
-import ./study { Segment, Study, Usd, has_distinct_groups }
+import ./study { Segment, Study, Usd, has_distinct_groups, has_segment }
 
 pub data LineItem { id: Text, name: Text, quantity: Int, unit_price: Usd, amount: Usd }
 pub LineItem is fields.Fields
@@ -17,6 +17,8 @@ spec fn pays(item: LineItem, study: Study, segment: Segment, respondents: Int) -
 pub fn of(study: Study) -> List<LineItem> {
   spec has_price = quote.price(study) is not none
   spec left_over = study.responses - study.groups.sum(group => group.target)
+
+  claim never panics
 
   // The lines add up to the total, and each one's own arithmetic is right.
   claim if quote.price(study) is some(priced) {
@@ -73,6 +75,7 @@ pub fn of(study: Study) -> List<LineItem> {
     amount: priced.screening,
   }
 
+  prove every line in priced.rewards { has_segment(study, line.segment) }
   rewards = priced.rewards.map(line => LineItem {
     id: line.segment.slug(),
     name: "Rewards: {study.label_of(line.segment)}",

@@ -1,10 +1,16 @@
 // The itemized price of a study, or the reasons why it has none.
 import fields
-import ./interview { Seconds }
+import ./interview { Reward, Seconds }
 import ./screening { People }
-import ./study { Group, Segment, Study, Usd }
+import ./study { Group, Headcount, Segment, Study, Usd }
 
-pub data RewardLine { key segment: Segment, respondents: Int, seconds: Seconds, reward: Usd }
+pub data RewardLine {
+  key segment: Segment,
+  respondents: Headcount,
+  seconds: Seconds,
+  reward: Reward,
+}
+
 pub RewardLine is fields.Fields
 
 pub fn RewardLine.amount(self) -> Usd { @reward * @respondents }
@@ -19,6 +25,7 @@ pub data Quote {
 }
 
 pub fn impossible_groups(study: Study) -> List<Group> {
+  claim never panics
   claim result == study.groups.filter(group => group.frequency == 0)
 
   study.groups.filter(group => screening.people_to_fill(group) is none)
@@ -31,13 +38,14 @@ spec fn is_line_for(line: RewardLine, study: Study, segment: Segment, respondent
     and line.reward == interview.reward(line.seconds, study.rates)
 }
 
-fn reward_line(study: Study, segment: Segment, respondents: Int) -> RewardLine {
+fn reward_line(study: Study, segment: Segment, respondents: Headcount) -> RewardLine {
   seconds = interview.length(segment, study.blocks)
   RewardLine { segment, respondents, seconds, reward: interview.reward(seconds, study.rates) }
 }
 
 // Returns a line for each group, and then one for the general sample if anyone is left for it.
 pub fn reward_lines(study: Study) -> List<RewardLine> {
+  claim never panics
   claim result.size == study.groups.size + if study.unreserved() > 0 { 1 } else { 0 }
   claim every i, group in study.groups {
     is_line_for(result[i], study, :group(group.id), group.target)
@@ -59,6 +67,7 @@ pub fn reward_lines(study: Study) -> List<RewardLine> {
 pub fn price(study: Study) -> Quote? {
   spec has_impossible_group = any group in study.groups { group.frequency == 0 }
   spec is_overbooked = study.groups.sum(group => group.target) > study.responses
+  claim never panics
   claim (result is none) == (has_impossible_group or is_overbooked)
 
   // The smallest pool that fills everything is charged once, however many groups there are.
@@ -76,6 +85,9 @@ pub fn price(study: Study) -> Quote? {
         == quote.screening + quote.rewards.sum(line => line.reward * line.respondents) + quote.setup
   }
 
+  // No total is negative, or too large to subtract. The largest is about half of this bound.
+  claim if result is some(quote) { 0 <= quote.total <= 2_000_000_000_000 }
+
   if study.unreserved() < 0 { return none }
   screened = try screening.pool(study)
   screening_cost = study.rates.screening * screened
@@ -89,6 +101,8 @@ pub fn price(study: Study) -> Quote? {
 // How much less the study would cost without the block at this position.
 pub fn block_cost(study: Study, position: Size) -> Usd? {
   require position < study.blocks.size
+
+  claim never panics
 
   var shorter = copy study
   _ = shorter.blocks.remove(position)

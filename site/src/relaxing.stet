@@ -56,6 +56,7 @@ fn fully_relaxed(study: Study) -> Study {
 // Returns none if no lower target would shrink the pool. Of several bottlenecks, it takes the one
 // with the largest target, which moves the pool in the finest steps.
 pub fn lever(study: Study) -> Lever? {
+  claim never panics
   claim if result is some(found) { screening.bottlenecks(study).has(found.group) }
   claim (result is not none)
     == (screening.pool(study) is some(now) and could_do_with(now - 1, study))
@@ -145,6 +146,8 @@ pub fn relax(study: Study, lever: Lever, target: Headcount) -> Study {
 }
 
 pub fn what_if(study: Study, lever: Lever, target: Headcount) -> WhatIf? {
+  claim never panics
+
   // The saving that's promised is just what the total falls by if the change is made.
   claim if result is some(found) {
     found.study == relax(study, lever, target)

@@ -69,6 +69,11 @@ pub proof fn an_easier_group_is_screened_for_free(before: Study, after: Study, a
 
 // The pool that the study would need without its impossible groups.
 pub fn pool_for_the_possible(study: Study) -> People {
+  claim if pool(study) is some(people) { result == people }
+  claim result >= study.responses and every group in study.groups {
+    if people_to_fill(group) is some(people) { people <= result }
+  }
+
   max(study.responses, study.groups.filter_map(people_to_fill).max() else 1)
 }
 
@@ -79,10 +84,16 @@ pub fn must_overlap(study: Study) -> Bool {
 
 // How many people are screened after everything but the bottlenecks is full.
 pub fn screened_for_bottlenecks_alone(study: Study) -> Int {
+  claim never panics
+
   slowest = bottlenecks(study)
   others = Study { ..study, groups: study.groups.filter(group => not slowest.has(group)) }
   pool_for_the_possible(study) - pool_for_the_possible(others)
 }
 
 // How many would be screened if each group had a search of its own. This is never charged.
-pub fn separate_searches(study: Study) -> Int { study.groups.filter_map(people_to_fill).sum() }
+pub fn separate_searches(study: Study) -> Int {
+  claim never panics
+
+  study.groups.filter_map(people_to_fill).sum()
+}

@@ -117,6 +117,11 @@ pub fn Study.segments(self) -> List<Segment> {
 }
 
 pub fn Study.label_of(self, segment: Segment) -> Text {
+  require if segment is :group(id) {
+    any group in @groups { group.id == id }
+  }
+
+  claim never panics
   claim if segment == :general { result == "General sample" }
   claim if has_distinct_groups(self) {
     every group in @groups { segment != :group(group.id) or result == group.label() }
