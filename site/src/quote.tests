@@ -1,4 +1,5 @@
 import ./examples { voters }
+import ./model { Draft }
 
 test "the voters' study is priced as it is by hand" {
   quote = price(voters) else panic("it can be filled")
@@ -23,7 +24,21 @@ test "a block costs its setup, and what it adds to the rewards" {
 }
 
 test "no study overflows, and no block makes one cheaper" (study: Study) {
+  can_fill = study.groups.all(group => group.frequency > 0)
+    and study.groups.sum(group => group.target) <= study.responses
+  expect price(study)?.total.units == if can_fill { some(model.total_cents(study)) } else { none }
   for position in 0..study.blocks.size {
+    expect (block_cost(study, position) is not none) == can_fill
     if block_cost(study, position) is some(cost) { expect cost >= 0 }
+  }
+}
+
+test "the total and each block's cost agree with a plain model" (draft: Draft) {
+  study = draft.study()
+  cents = model.total_cents(study)
+  expect price(study)?.total.units == cents
+  for position, block in study.blocks {
+    without = Study { ..study, blocks: study.blocks.filter(other => other.id != block.id) }
+    expect block_cost(study, position)?.units == cents - model.total_cents(without)
   }
 }

@@ -1,4 +1,5 @@
 import ./examples { voters }
+import ./model { Draft }
 import ./study { Percent }
 
 fn tried(study: Study, target: Headcount) -> WhatIf {
@@ -124,4 +125,24 @@ test "every small pair of groups is relaxed as far as helps, or rightly left alo
   }
 
   expect seen.size == Outcome.all.size
+}
+
+test "every point on the chart has the saving that a plain model gives" (draft: Draft) {
+  study = draft.study()
+  now = model.pool(study)
+  slowest = study.groups.filter(group => model.search(group) == now)
+  found = lever(study) else {
+    expect now == study.responses or slowest.any(group => group.target == 1)
+    return
+  }
+
+  // Relaxing can cost more only by moving responses to a longer interview.
+  may_cost_more =
+    slowest.any(group => model.seconds(study, :group(group.id)) < model.seconds(study, :general))
+  for target in found.sample_targets() {
+    outcome = tried(study, target)
+    expect outcome.study.groups.has(Group { ..found.group, target })
+    expect outcome.saving.units == model.total_cents(study) - model.total_cents(outcome.study)
+    expect outcome.saving >= 0 or may_cost_more
+  }
 }

@@ -1,3 +1,5 @@
+import ./model { Draft }
+
 const nurses = Group { id: 0, name: "Nurses", target: 100, frequency: 2 }
 const pilots = Group { id: 1, name: "Pilots", target: 10, frequency: 0.3 }
 
@@ -31,3 +33,17 @@ test "no pool fills a group that nobody is in" {
 
 expect pool(Study { responses: 1000 }) == 1000
 expect people_to_fill(Group { ..nurses, target: 100_000, frequency: 0.01 }) == 1_000_000_000
+
+test "the headline's figures agree with a plain model" (draft: Draft) {
+  study = draft.study()
+  searches = study.groups.map(model.search)
+  people = model.pool(study)
+  next_longest = max(study.responses, searches.filter(search => search < people).max() else 0)
+  expect screened_for_bottlenecks_alone(study) == people - next_longest
+  expect separate_searches(study) == searches.sum()
+}
+
+test "groups that tie share the stretch that's screened for them alone" {
+  tied = Study { responses: 1000, groups: [nurses, Group { ..pilots, target: 15 }] }
+  expect screened_for_bottlenecks_alone(tied) == 4000
+}

@@ -1,0 +1,88 @@
+// Generated studies that always have a price, and a plain way to work it out. This is written from
+// the rules in README.md, and calls none of the code that it checks.
+import ./study {
+  Audience, Block, Frequency, Group, GroupId, Headcount, QuestionCount, QuestionKind, Rates, Segment, Study,
+}
+
+pub type Findable = Frequency where it > 0
+pub data GroupDraft { target: Headcount, frequency: Findable }
+
+// Bit i of `picked` is for the group in place i, and the next bit is for the general sample.
+pub data BlockDraft { questions: QuestionCount, kind: QuestionKind, picked: u16? }
+
+pub type GroupDrafts = List<GroupDraft> where it.size <= study.max_groups
+pub type BlockDrafts = List<BlockDraft> where it.size <= study.max_blocks
+
+pub data Draft { groups: GroupDrafts, blocks: BlockDrafts, rates: Rates, unreserved: u16, first_id: GroupId }
+
+// The ids are out of order, as they are once groups have been removed and added.
+pub fn Draft.study(self) -> Study {
+  var made = Study { responses: 1, rates: @rates }
+  for i, group in @groups {
+    made.groups.push(Group {
+      id: (@first_id + 5 * i) % study.max_groups,
+      name: "Group in place {i}",
+      target: min(group.target, study.max_responses / @groups.size),
+      frequency: group.frequency,
+    })
+  }
+
+  made.responses = (made.groups.sum(group => group.target) + @unreserved).clamp(1, study.max_responses)
+  segments = made.groups.map(group => Segment.group(group.id)) + [Segment.general]
+  for id, block in @blocks {
+    audience = audience_of(block.picked, segments)
+    made.blocks.push(Block { id, name: "", questions: block.questions, kind: block.kind, audience })
+  }
+
+  made
+}
+
+fn audience_of(picked: u16?, segments: [Segment]) -> Audience {
+  bits = picked else return :everyone
+  var chosen = List<Segment>()
+  for i, segment in segments {
+    if (bits >> i) % 2 == 1 { chosen.push(segment) }
+  }
+
+  :only(chosen)
+}
+
+table seconds_for(kind: QuestionKind) -> Int {
+  :yes_no => 5
+  :choice => 10
+  :rating => 15
+  :ranking => 30
+  :written => 60
+}
+
+pub fn search(group: Group) -> Int {
+  (group.target * 10_000 + group.frequency.units - 1) / group.frequency.units
+}
+
+pub fn pool(study: Study) -> Int { max(study.responses, study.groups.map(search).max() else 0) }
+
+pub fn seconds(study: Study, segment: Segment) -> Int {
+  var total = 0
+  for block in study.blocks {
+    if block.audience is :only(picked) and not picked.has(segment) { continue }
+    total += block.questions * seconds_for(block.kind)
+  }
+
+  total
+}
+
+fn reward_cents(study: Study, segment: Segment) -> Int {
+  earned = (seconds(study, segment) * study.rates.hourly_reward.units + 3599) / 3600
+  max(earned, study.rates.minimum_reward.units)
+}
+
+pub fn total_cents(study: Study) -> Int {
+  var cents = pool(study) * study.rates.screening.units, left = Int(study.responses)
+  for group in study.groups {
+    cents += group.target * reward_cents(study, :group(group.id))
+    left -= group.target
+  }
+
+  for block in study.blocks { cents += block.questions * study.rates.setup.units }
+  cents + left * reward_cents(study, :general)
+}
