@@ -1,5 +1,6 @@
 // The expected figures were worked out separately, from the binomial formula with log-gamma.
 import ./examples { voters }
+import ./model { Draft }
 
 expect margin_of_error(1000).to_fixed(1) == "3.1"
 expect risk_of_falling_short(voters.groups[2], 16_000).to_fixed(6) == "0.487723"
@@ -18,4 +19,34 @@ test "the reserve at the extremes" {
 
   // By the normal approximation, this is 1.645 standard deviations, or about 5.2 million.
   expect reserve([Group { ..lone, target: 100_000 }], 1_000_000_000) / 100_000 == 52
+}
+
+// Adds up the binomial distribution from zero, in logarithms, and leaves no term out.
+fn plain_risk(group: Group, people: Int) -> F64 {
+  if group.frequency == 100 {
+    return if people < group.target { 1.0 } else { 0.0 }
+  }
+
+  share = F64(group.frequency.units) / 10_000.0
+  var risk = 0.0, log_chance = F64(people) * (1.0 - share).ln()
+  for found in 0..group.target {
+    risk += log_chance.exp()
+    log_chance += (F64(people - found) / F64(found + 1) * share / (1.0 - share)).ln()
+  }
+
+  risk
+}
+
+// How far `plain_risk` may drift over 100,000 terms.
+const rounding = 1e-6
+
+test "the reserve is the least that brings the risk down to 5%" (draft: Draft) {
+  set_time_limit(120s)
+  study = draft.study()
+  pool = model.pool(study)
+  extra = reserve(study.groups, pool)
+  expect extra >= 0
+  expect study.groups.sum(group => plain_risk(group, pool + extra)) <= 0.05 + rounding
+  expect extra == 0
+    or study.groups.sum(group => plain_risk(group, pool + extra - 1)) > 0.05 - rounding
 }

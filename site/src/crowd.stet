@@ -26,9 +26,14 @@ pub fn of(study: Study) -> Crowd {
   var dots: List<Segment?> = List.filled(pool.ceil_div(people_per_dot), none)
 
   // The shortest searches have the least room, so they choose their places first.
-  for search in searches(study, people_per_dot).sorted_by(it => it.reach) {
-    scatter(edit dots, search)
+  ordered = searches(study, people_per_dot).sorted_by(it => it.reach)
+
+  // Shares are rounded up, so the dots may run out. Each search gets its last one before they can.
+  for search in ordered {
+    if search.count > 0 { place(edit dots, search.segment, search.reach - 1) }
   }
+
+  for search in ordered { scatter(edit dots, search) }
 
   Crowd { people_per_dot, dots }
 }
@@ -57,18 +62,24 @@ fn searches(study: Study, people_per_dot: Int) -> List<Search> {
   found
 }
 
-// Puts a dot somewhere in each equal stretch of the search, and the last one at its very end. The
-// seed is fixed, so that a study always has the same picture.
+// Puts a dot somewhere in each equal stretch of the search but the last. The seed is fixed, so that
+// a study always has the same picture.
 fn scatter(edit dots: List<Segment?>, search: Search) {
   require search.reach <= dots.size <= max_dots
   claim dots.size == old dots.size
 
   var generator = random.new(if search.segment is :group(id) { u64(id) + 1 } else { 0 })
-  for i in 0..search.count {
-    offset = if i == search.count - 1 { search.reach - 1 } else { generator.below(search.reach) }
-    wanted = (i * search.reach + offset) / search.count
-    earlier = dots[..wanted + 1].find_last_where(dot => dot is none)
-    place = earlier else (dots.find_where(dot => dot is none) else return)
-    dots[place] = search.segment
+  for i in 0..search.count - 1 {
+    wanted = (i * search.reach + generator.below(search.reach)) / search.count
+    place(edit dots, search.segment, wanted)
   }
+}
+
+// Takes the nearest free dot at or before the one that's wanted, or else after it.
+fn place(edit dots: [Segment?], segment: Segment, wanted: Int) {
+  require 0 <= wanted < dots.size
+
+  earlier = dots[..wanted + 1].find_last_where(dot => dot is none)
+  free = earlier else (dots.find_where(dot => dot is none) else return)
+  dots[free] = segment
 }

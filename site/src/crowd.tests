@@ -1,4 +1,6 @@
 import ./examples { voters }
+import ./model { Draft }
+import ./study { Group }
 
 test "each group has its share of the dots, and they end where it's full" {
   crowd = of(voters)
@@ -11,3 +13,24 @@ test "each group has its share of the dots, and they end where it's full" {
 expect of(Study { responses: each(1, 801, 100_000) }).dots.all(dot => dot == :general)
 
 test "any study can be drawn" (study: Study) { expect 1 <= of(study).dots.size <= max_dots }
+
+test "every group is in the picture, with no more than its share of the dots" (draft: Draft) {
+  study = draft.study()
+  crowd = of(study)
+  has_room = crowd.dots.any(dot => dot is none)
+  for group in study.groups {
+    shown = crowd.dots.count(dot => dot == :group(group.id))
+    share = group.target.ceil_div(crowd.people_per_dot)
+    expect if has_room { shown == share } else { 1 <= shown <= share }
+  }
+}
+
+test "small groups that are rounded up don't crowd the bottleneck out" {
+  var study = Study { responses: 9980 }
+  for id in 0..3 {
+    study.groups.push(Group { id, name: "", target: 40, frequency: 5 })
+  }
+
+  study.groups.push(Group { id: 3, name: "", target: 1, frequency: 0.01 })
+  expect of(study).dots.last() == some(some(Segment.group(3)))
+}
