@@ -21,6 +21,32 @@ test "the first screen has the example's itemized quote" {
   expect tab.texts(css("#average")) == ["1,000 responses, about $8.37 each"]
 }
 
+// In the examples, each row's id is also its place in the list, which would hide a mix-up.
+test "every figure follows its own row, once earlier rows have been removed" {
+  tab = open_tab("/")
+  tab.click("Remove First-time voters")
+  tab.click("Remove Plans to vote")
+  enter(tab, "Target for Family farmers", "90")
+  enter(tab, "Questions in Farm policy", "2")
+  expect tab.texts(css("#quote td")).chunks(3).map(row => row.join(" | ")) == [
+    "Screening, one shared pool | 12,000 × $0.40 | $4,800.00",
+    "Rewards: Union members | 180 × $1.80 | $324.00",
+    "Rewards: Family farmers | 90 × $1.80 | $162.00",
+    "Rewards: Young veterans | 100 × $1.80 | $180.00",
+    "Rewards: General sample | 630 × $1.20 | $756.00",
+    "Question setup | 25 × $12.00 | $300.00",
+  ]
+
+  // Without "Top issues", 370 people get $0.75 less, and the other 630 stop at the minimum.
+  expect text(tab, ".cost small") == "adds $523.50 | adds $216.00 | adds $78.00 | adds $400.50"
+  expect text(tab, "#bottleneck p")
+    == "Relaxing Family farmers from 90 to 60 would cut the pool to 8,000 and save $1,618.00."
+  expect text(tab, "#trade-off dd")
+    == "12,000 → 8,000 | ±10.3% → ±12.7% | Family farmers and Young veterans"
+  tab.click("Relax the bottleneck")
+  expect total(tab) == "$4,904.00"
+}
+
 test "a reload keeps the study, even in the middle of typing" {
   tab = open_tab("/")
   tab.type("Survey title", "Spring poll")

@@ -30,3 +30,9 @@ expect frequency(each("", "%", "-1", "100.01", "0.001", "0,5")) is none
 expect rate(each("$12", "12.00")) == 12
 expect rate(each("$", "-1", "0.005", "1,000.01")) is none
 expect questions("200") == 200 and questions("201") is none
+
+test "a number reads back as its field shows it" (count: Headcount, share: Frequency, price: Rate) {
+  expect headcount(count.with_commas()) == count
+  expect frequency(share.text().without_trailing_zeros()) == share
+  expect rate(price.text()) == price and rate("${price.text().with_commas()}") == price
+}
