@@ -1,7 +1,8 @@
 // Generated studies that always have a price, and a plain way to work it out. This is written from
 // the rules in README.md, and calls none of the code that it checks.
 import ./study {
-  Audience, Block, Frequency, Group, GroupId, Headcount, QuestionCount, QuestionKind, Rates, Segment, Study,
+  Audience, Block, Frequency, Group, GroupId, Headcount, QuestionCount, QuestionKind, Rates,
+  Segment, Study,
 }
 
 pub type Findable = Frequency where it > 0
@@ -13,7 +14,13 @@ pub data BlockDraft { questions: QuestionCount, kind: QuestionKind, picked: u16?
 pub type GroupDrafts = List<GroupDraft> where it.size <= study.max_groups
 pub type BlockDrafts = List<BlockDraft> where it.size <= study.max_blocks
 
-pub data Draft { groups: GroupDrafts, blocks: BlockDrafts, rates: Rates, unreserved: u16, first_id: GroupId }
+pub data Draft {
+  groups: GroupDrafts,
+  blocks: BlockDrafts,
+  rates: Rates,
+  unreserved: u16,
+  first_id: GroupId,
+}
 
 // The ids are out of order, as they are once groups have been removed and added.
 pub fn Draft.study(self) -> Study {
@@ -27,7 +34,8 @@ pub fn Draft.study(self) -> Study {
     })
   }
 
-  made.responses = (made.groups.sum(group => group.target) + @unreserved).clamp(1, study.max_responses)
+  made.responses =
+    (made.groups.sum(group => group.target) + @unreserved).clamp(1, study.max_responses)
   segments = made.groups.map(group => Segment.group(group.id)) + [Segment.general]
   for id, block in @blocks {
     audience = audience_of(block.picked, segments)
@@ -48,9 +56,9 @@ fn audience_of(picked: u16?, segments: [Segment]) -> Audience {
 }
 
 table seconds_for(kind: QuestionKind) -> Int {
-  :yes_no => 5
-  :choice => 10
-  :rating => 15
+  :yes_no  => 5
+  :choice  => 10
+  :rating  => 15
   :ranking => 30
   :written => 60
 }

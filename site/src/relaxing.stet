@@ -79,6 +79,7 @@ spec fn is_lever_of(study: Study, found: Lever) -> Bool { lever(study) == found 
 // Gives the lever's group a lower target. Any group that ties with it comes down too, and no
 // further than helps, since the pool would otherwise stay as it is.
 pub fn relax(study: Study, lever: Lever, target: Headcount) -> Study {
+  // The page offers only the study's own lever, and targets up to the present one.
   spec is_offered = is_sound(study) and is_lever_of(study, lever) and target <= lever.group.target
 
   // Only the bottlenecks' targets change, and none of them goes up.
@@ -136,7 +137,8 @@ pub fn relax(study: Study, lever: Lever, target: Headcount) -> Study {
     }
 
     prove every i, group in study.groups { fills_group(enough, relaxed.groups[i]) }
-    prove screening.fills_study(enough, relaxed)
+
+    // One person fewer would be under the floor, or leave the lever's group short.
     prove not screening.fills_study(lever.floor - 1, relaxed)
     prove not screening.fills_study(people - 1, relaxed)
     screening.the_least_that_fills_is_the_pool(relaxed, enough)
