@@ -18,7 +18,7 @@ The page opens on an example, whose frequencies and rates are made up. **New** h
 
 ## The rules
 
-These are **proved** of the functions that work out the figures, for every study. A proof covers calls that return. That the largest study doesn't overflow is only tested.
+These are **proved** of the functions that work out the figures, for every study whose ids are sound, as the last two rows describe.
 
 | Rule | In site/src |
 |-|-|
@@ -27,10 +27,24 @@ These are **proved** of the functions that work out the figures, for every study
 | A group is listed as impossible exactly when its frequency is zero. A study has no price exactly when it has such a group, or its targets add up to more than its responses. | quote.stet |
 | The bottlenecks are the groups that would fall short with one person fewer. There are none if the pool is no larger than the sample. | screening.stet |
 | A reward is the least whole number of cents that meets both the hourly rate and the minimum. Every response gets one reward. | interview.stet, quote.stet |
-| Each line is its count times its price, and the lines add up to the total. | line_items.stet |
+| The itemized quote has one screening line, whose count is the pool. Each group has a line with its own name, target and reward. The only other lines are for the general sample, if there is one, and for setup. | line_items.stet |
+| Each line is its count times its price, and the lines add up to the total, which is never negative. | line_items.stet, quote.stet |
+| There's a suggested target exactly when lower targets could shrink the pool. No targets for the present bottlenecks give a smaller pool than it does, and any higher one gives a larger pool. | relaxing.stet |
+| Trying a target gives the slider's group just that target. A group that ties with it keeps every response that the smaller pool can give. | relaxing.stet |
 | Relaxing lowers only the bottlenecks' targets, and never grows the pool. The saving is just what the total falls by. | relaxing.stet |
+| Working out the price, its lines, a block's cost, the suggestion, a saving or the crowd's dots never overflows or panics. | quote.stet, line_items.stet, relaxing.stet, crowd.stet |
+| A new group sees only the blocks for everyone. Removing a group doesn't change what the others see. Picking a group for a block changes no other pick. | changes.stet |
+| Ids are sound: no two groups or blocks share one, and no audience names a group that isn't there. That's true of the examples, and every edit and every relaxing keeps it true. | study.stet, examples.stet, changes.stet, relaxing.stet |
+| Saved text or a link is only opened if its ids are sound, and every such study reads back as it was written. | saving.stet |
 
-These are **only tested**: that the suggested target is the highest one that shrinks the pool as far as it can go; each block's cost; the headline's figures and the comparison with separate searches; the reserve and the margin of error; reading typed numbers; editing, saving, undo, links and the CSV; and all that the page draws. The layout for paper was only looked at.
+The proofs stop at those functions. What connects them to the page is **only tested**:
+
+- That the page shows their answers, and sends each edit to the right row. Page tests read back figures that were worked out by hand.
+- That the open study comes only from the sources above, even through undo or a second tab. Its ids are checked after each event of a page test.
+- That the slider offers no target above the present one, which the proof about trying a target assumes.
+- The CSV's text, reading typed numbers, and the browser's storage and address.
+
+These figures are **only tested** too, on generated studies: each block's cost, the headline's figures and the comparison with separate searches, against the plain model in model.tests; the reserve, against a plain binomial sum; that relaxing costs more only if the general sample has a longer interview; and that every group of a priced study is in the crowd. The margin of error, undo, and what the other edits do are tested on examples. The layout for paper was only looked at.
 
 ## Where the brief was silent
 
@@ -39,6 +53,7 @@ These are **only tested**: that the suggested target is the highest one that shr
 - Relaxing a target moves those responses to the general sample. If its interview is the longer one, that can cost more, and the page says so.
 - Groups that tie as the bottleneck are relaxed together, since lowering one alone saves no screening.
 - The pool is an expected value, so it often falls a little short. The quote gives a reserve for being at least 95% sure, and leaves that out of the total.
+- In the picture of the crowd, each share is rounded up to whole dots. If they then don't all fit, the longest searches lose some, but each group of a priced study keeps at least one.
 - A block that nobody sees is still charged for its setup, and is flagged.
 - A study has up to 100,000 responses, 12 groups and 40 blocks of 200 questions. A target is at least 1, a frequency goes in steps of 0.01%, and a rate is in US dollars, up to $1,000.
 
