@@ -29,7 +29,7 @@ These are **proved** of the functions that work out the figures, for every study
 | A reward is the least whole number of cents that meets both the hourly rate and the minimum. Every response gets one reward. | interview.stet, quote.stet |
 | The itemized quote has one screening line, whose count is the pool. Each group has a line with its own name, target and reward. The only other lines are for the general sample, if there is one, and for setup. | line_items.stet |
 | Each line is its count times its price, and the lines add up to the total, which is never negative. | line_items.stet, quote.stet |
-| There's a suggested target exactly when lower targets could shrink the pool. No targets for the present bottlenecks give a smaller pool than it does, and any higher one gives a larger pool. | relaxing.stet |
+| A study with a price has a suggested target exactly when lower targets could shrink the pool. No targets for the present bottlenecks give a smaller pool than it does, and any higher one gives a larger pool. | relaxing.stet |
 | Trying a target gives the slider's group just that target. A group that ties with it keeps every response that the smaller pool can give. | relaxing.stet |
 | Relaxing lowers only the bottlenecks' targets, and never grows the pool. The saving is just what the total falls by. | relaxing.stet |
 | Working out the price, its lines, a block's cost, the suggestion, a saving or the crowd's dots never overflows or panics. | quote.stet, line_items.stet, relaxing.stet, crowd.stet |

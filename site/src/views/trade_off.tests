@@ -40,6 +40,16 @@ test "the slider starts over when the bottleneck changes" {
   expect text(tab, "#lowered") == "Family farmers from 60 to 30 and Young veterans from 100 to 50"
 }
 
+test "the slider never offers more than the present target" {
+  tab = open_tab("/")
+  expect tab.attribute("Target to try", "max") == "120"
+  tab.type("Target to try", "110")
+
+  // The group and its suggestion stay the same, so only the new target can restart the slider.
+  enter(tab, "Target for Family farmers", "90")
+  expect tab.attribute("Target to try", "max") == "90" and tab.value("Target to try") == "60"
+}
+
 test "a lower target that costs more isn't called a saving" {
   tab = open_tab("/")
   enter(tab, "Screening", "0")
