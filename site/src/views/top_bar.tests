@@ -42,3 +42,13 @@ test "a blank survey has a price, and starting it can be undone" {
   tab.click("Undo")
   expect total(tab) == "$8,368.00"
 }
+
+test "picking an example in a second tab doesn't erase the analyst's own quote" {
+  first = open_tab("/")
+  enter(first, "Target for Family farmers", "90")
+  second = open_tab("/")
+  second.click("New")
+  second.click("Example: Access to rural clinics")
+  second.close()
+  expect total(first) == "$6,732.00"
+}
