@@ -1,3 +1,4 @@
+import widgets/dialog
 import widgets/shortcuts
 import widgets/toasts
 import widgets/tooltips
@@ -11,6 +12,12 @@ import ./views/receipt { Receipt }
 import ./views/sharing { LinkOpener }
 import ./views/top_bar { TopBar }
 import ./views/trade_off { TradeOff }
+
+// The browser keeps one study, and Undo doesn't outlast the tab. So the analyst's own work is never
+// replaced unless she has agreed to it.
+claim before current.replace(opened) {
+  current.would_lose_work(next: opened) returned false or dialog.confirm returned true
+}
 
 type Shortcut = undo | redo
 

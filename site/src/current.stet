@@ -7,7 +7,7 @@ import ./quote
 import ./relaxing
 import ./saving
 import ./screening
-import ./study { Study }
+import ./study { Headcount, Study }
 
 var history = History<Study>.new()
 
@@ -56,7 +56,17 @@ pub fn change(change: Change) {
   end_step()
 }
 
-pub fn replace(take next: Study) {
+pub fn relax(target: Headcount) {
+  if @lever is some(lever) { set_as_step(relaxing.relax(@study, lever, target)) }
+}
+
+// Whether the open study has work of the analyst's own, which `next` would take the place of.
+pub fn would_lose_work(next: Study) -> Bool { @study != next and not examples.all.has(@study) }
+
+// Opens another study in place of this one. A claim in app.stet says when that's allowed.
+pub fn replace(take next: Study) { set_as_step(next) }
+
+fn set_as_step(take next: Study) {
   end_step()
   if next != @study { @history.record(@study) }
   @saved.set(next)

@@ -1,6 +1,7 @@
 // The part of the quote that names the bottleneck, and says what relaxing it would save.
 import ../current
 import ../relaxing { WhatIf }
+import ../study { Headcount }
 import ../words
 
 pub view Bottleneck() {
@@ -10,8 +11,8 @@ pub view Bottleneck() {
         if current.bottlenecks.size == 1 { "The bottleneck" } else { "Tied as the bottleneck" }
       </span>
       <h3>{words.names(current.bottlenecks)}</h3>
-      if current.suggestion is some(suggestion) {
-        <Suggestion suggestion={suggestion}/>
+      if current.lever is some(lever) and current.suggestion is some(suggestion) {
+        <Suggestion target={lever.suggested} suggestion={suggestion}/>
       } else {
         <p>
           "It takes this many people to find even one, so no lower target would shrink the pool."
@@ -26,7 +27,7 @@ pub view Bottleneck() {
   }
 }
 
-view Suggestion(suggestion: WhatIf) {
+view Suggestion(target: Headcount, suggestion: WhatIf) {
   <p>
     "Relaxing {words.lowered_targets(current.study, suggestion.study)} would cut the pool to "
     "{suggestion.quote.screened.with_commas()} and "
@@ -35,10 +36,7 @@ view Suggestion(suggestion: WhatIf) {
   </p>
   <div class="row screen-only">
     // The second click of a double click would take the next suggestion, unread.
-    <button
-      class="primary"
-      on.click={if event.click_count < 2 { current.replace(suggestion.study) }}
-    >
+    <button class="primary" on.click={if event.click_count < 2 { current.relax(target) }}>
       "Relax the bottleneck"
     </button>
     <a href="#trade-off">"Try other targets"</a>

@@ -5,7 +5,6 @@ import router
 import widgets/dialog
 import widgets/toasts
 import ../current
-import ../examples
 import ../saving
 import ../spreadsheet
 
@@ -55,8 +54,7 @@ action open_link(code: Text) {
     return
   }
 
-  has_own_work = current.study != shared and not examples.all.has(current.study)
-  if has_own_work and not await confirm_replacing() { return }
+  if current.would_lose_work(shared) and not await confirm_replacing() { return }
   current.replace(shared)
 }
 

@@ -51,7 +51,7 @@ view Explorer(lever: Lever, priced: Quote) {
       </div>
       <div class="outcome">
         <Outcome lever={lever} target={@target} before={priced} tried={tried}/>
-        <button disabled={@target == lever.group.target} on.click={current.replace(tried.study)}>
+        <button disabled={@target == lever.group.target} on.click={current.relax(@target)}>
           "Use this target"
         </button>
       </div>
