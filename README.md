@@ -14,7 +14,7 @@ The page opens on an example, whose frequencies and rates are made up. **New** h
 1. Say how many responses you want, and add groups with a target and an expected frequency. The dots and bars show how far into the crowd each search goes.
 2. Add question blocks, and pick who sees each. Every group gets its own interview length and reward.
 3. Read the quote. It names the bottleneck, and what relaxing it would save. A slider tries other targets, and shows what they do to the margin of error.
-4. Copy a link, download the lines as CSV, or print. Your work is kept in the browser, and changes can be undone until you reload.
+4. Copy a link, download the lines as CSV, or print. Your work is kept in the browser, and changes can be undone until you reload or edit in another tab. The browser keeps one quote, so **New** and a link both ask before they replace yours.
 
 ## The rules
 
@@ -36,6 +36,8 @@ These are **proved** of the functions that work out the figures, for every study
 | A new group sees only the blocks for everyone. Removing a group doesn't change what the others see. Picking a group for a block changes no other pick. | changes.stet |
 | Ids are sound: no two groups or blocks share one, and no audience names a group that isn't there. That's true of the examples, and every edit and every relaxing keeps it true. | study.stet, examples.stet, changes.stet, relaxing.stet |
 | Saved text or a link is only opened if its ids are sound, and every such study reads back as it was written. | saving.stet |
+
+It's also proved, in app.stet, that the page opens another study only after it has found no work of yours in the open one, or you've said yes. Telling your work from an untouched example is only tested.
 
 The proofs stop at those functions. What connects them to the page is **only tested**:
 

@@ -9,7 +9,6 @@ import ./views/interviews { Interviews }
 import ./views/pool { CrowdPicture, Headline, SharingNote }
 import ./views/rates { RateCard }
 import ./views/receipt { Receipt }
-import ./views/sharing { LinkOpener }
 import ./views/top_bar { TopBar }
 import ./views/trade_off { TradeOff }
 
@@ -43,7 +42,7 @@ view Page() {
       <Worksheet/>
       <div class="side"><Receipt/></div>
     </main>
-    <LinkOpener/>
+    <dialog.ConfirmDialog/>
     <toasts.ToastList/>
     <tooltips.Tooltips/>
   </div>

@@ -61,7 +61,9 @@ pub fn relax(target: Headcount) {
 }
 
 // Whether the open study has work of the analyst's own, which `next` would take the place of.
-pub fn would_lose_work(next: Study) -> Bool { @study != next and not examples.all.has(@study) }
+pub fn would_lose_work(next: Study) -> Bool {
+  @study != next and @study != examples.blank and not examples.all.has(@study)
+}
 
 // Opens another study in place of this one. A claim in app.stet says when that's allowed.
 pub fn replace(take next: Study) { set_as_step(next) }

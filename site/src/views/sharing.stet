@@ -2,11 +2,11 @@
 import browser
 import icons { Icon }
 import router
-import widgets/dialog
 import widgets/toasts
 import ../current
 import ../saving
 import ../spreadsheet
+import ./replacing
 
 const link_prefix = "study="
 
@@ -34,14 +34,10 @@ fn download() {
   Files.download(File([spreadsheet.of(current.study)], "survey-quote.csv"))
 }
 
-pub view LinkOpener() {
-  task watch_address {
-    restart on router.fragment()
+task watch_address {
+  restart on router.fragment()
 
-    if router.fragment().strip_prefix(link_prefix) is some(code) { open_link(code) }
-  }
-
-  <dialog.ConfirmDialog/>
+  if router.fragment().strip_prefix(link_prefix) is some(code) { open_link(code) }
 }
 
 action open_link(code: Text) {
@@ -54,15 +50,10 @@ action open_link(code: Text) {
     return
   }
 
-  if current.would_lose_work(shared) and not await confirm_replacing() { return }
-  current.replace(shared)
-}
+  if current.would_lose_work(shared)
+      and not await replacing.confirm("Open the shared quote?", "Open it") {
+    return
+  }
 
-fn confirm_replacing() -> Bool {
-  await dialog.confirm(
-    "Open the shared quote?",
-    detail: "It will replace the one that you’re working on.",
-    accept: "Open it",
-    decline: "Keep mine",
-  )
+  current.replace(shared)
 }

@@ -6,6 +6,7 @@ import ../current
 import ../examples
 import ../study { Study }
 import ../words
+import ./replacing
 
 pub view TopBar() {
   <header class="screen-only">
@@ -45,8 +46,15 @@ pub view TopBar() {
   </header>
 }
 
-fn start_from(study: Study) {
+action start_from(study: Study) {
+  restart if running
+
   if study == current.study { return }
+  if current.would_lose_work(study)
+      and not await replacing.confirm("Start a new quote?", "Start it") {
+    return
+  }
+
   current.replace(study)
   toasts.show("Started a new quote. Undo brings back the last one.")
 }

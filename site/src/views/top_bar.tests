@@ -52,3 +52,26 @@ test "picking an example in a second tab doesn't erase the analyst's own quote" 
   second.close()
   expect total(first) == "$6,732.00"
 }
+
+test "New asks before it replaces someone's own work" {
+  (answer, expected, undone) =
+    each(("Start it", "$1,400.00", "$6,732.00"), ("Keep mine", "$6,732.00", "$8,368.00"))
+  tab = open_tab("/")
+  enter(tab, "Target for Family farmers", "90")
+  tab.click("New")
+  tab.click("A blank survey")
+  tab.click(answer)
+  expect total(tab) == expected
+  tab.click("Undo")
+  expect total(tab) == undone
+}
+
+test "an untouched blank survey is replaced without a question" {
+  tab = open_tab("/")
+  for choice in ["A blank survey", "Example: Access to rural clinics"] {
+    tab.click("New")
+    tab.click(choice)
+  }
+
+  expect tab.value("Survey title") == "Access to rural clinics"
+}
