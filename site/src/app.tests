@@ -1,5 +1,6 @@
 import json
 import test_tabs { css, open_blank_tab, open_tab }
+import ./examples { voters }
 import ./helpers { enter, text, total }
 import ./study { Block, Group, Rates, Study }
 
@@ -53,6 +54,13 @@ test "a reload keeps the study, even in the middle of typing" {
   tab.type("Target for Family farmers", "90")
   tab.reload()
   expect total(tab) == "$6,732.00" and tab.value("Survey title") == "Spring poll"
+}
+
+// A test can't kill the browser, so this looks in the only area that's written to disk at once.
+test "each edit is kept where it outlasts a crash" {
+  tab = open_tab("/")
+  tab.type("Survey title", "Spring poll")
+  expect tab.stored(:unsent, "study") == json.encode(Study { ..voters, title: "Spring poll" })
 }
 
 test "two tabs share the study, and neither can undo the other's work" {
