@@ -52,7 +52,7 @@ view Worksheet() {
   <div class="work">
     if current.is_unreadable {
       <p id="unreadable" class="alert warning">
-        "Your saved quote couldn’t be read, so this is the example."
+        "Your saved quote couldn’t be read, so this is an older one, or the example."
       </p>
     }
     <section class="panel" aria-label="Groups and their pool">

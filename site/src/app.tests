@@ -63,6 +63,15 @@ test "each edit is kept where it outlasts a crash" {
   expect tab.stored(:unsent, "study") == json.encode(Study { ..voters, title: "Spring poll" })
 }
 
+test "a study that an earlier version saved is opened, and later edits win over it" {
+  tab = open_blank_tab()
+  tab.store(:local, "study", json.encode(Study { ..voters, title: "Spring poll" }))
+  tab.visit("/")
+  enter(tab, "Target for Family farmers", "90")
+  tab.reload()
+  expect total(tab) == "$6,732.00" and tab.value("Survey title") == "Spring poll"
+}
+
 test "two tabs share the study, and neither can undo the other's work" {
   (first, second) = (open_tab("/"), open_tab("/"))
   enter(first, "Target for Family farmers", "90")
@@ -73,7 +82,7 @@ test "two tabs share the study, and neither can undo the other's work" {
 
 test "the page says so if what was saved can't be read" {
   tab = open_tab("/")
-  tab.store(:local, "study", `{"responses":0}`)
+  tab.store(each(:unsent, :local), "study", `{"responses":0}`)
   tab.reload()
   expect total(tab) == "$8,368.00" and tab.is_visible(css("#unreadable"))
 }
@@ -81,7 +90,7 @@ test "the page says so if what was saved can't be read" {
 test "a saved study isn't opened if a block's audience has a group that's gone" {
   stray = Block { id: 0, name: "", questions: 5, kind: :choice, audience: :only([:group(0)]) }
   tab = open_tab("/")
-  tab.store(:local, "study", json.encode(Study { responses: 1000, blocks: [stray] }))
+  tab.store(each(:unsent, :local), "study", json.encode(Study { responses: 1000, blocks: [stray] }))
   tab.reload()
   expect total(tab) == "$8,368.00" and tab.is_visible(css("#unreadable"))
 }

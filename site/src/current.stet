@@ -14,17 +14,25 @@ var history = History<Study>.new()
 // The study as it was before the typing that's under way, all of which is one step to undo.
 var before_typing: Study? = none
 
+// Earlier versions of the page kept the study here. It's only read, until the first save below.
+live saved_by_old_version = storage.slot("study", examples.voters, from_text: saving.from_json)
+
+// This is the area that outlasts a crash of the browser.
 live saved = storage.slot(
   "study",
-  examples.voters,
+  @saved_by_old_version.value,
   from_text: saving.from_json,
+  area: :unsent,
   on.outside_change: forget_history(),
 )
 
 live has_typed = @before_typing is some(before) and before != @study
 
 pub live study = @saved.value
-pub live is_unreadable = @saved.is_unreadable
+
+pub live is_unreadable =
+  @saved.is_unreadable or (@saved.found is none and @saved_by_old_version.is_unreadable)
+
 pub live can_undo = @has_typed or @history.can_undo()
 pub live can_redo = not @has_typed and @history.can_redo()
 pub live priced = quote.price(@study)
