@@ -34,6 +34,15 @@ test "the keys bring back a removed group, with its blocks" {
   expect total(tab) == "$5,024.00"
 }
 
+test "the keys take back a new group, and leave earlier typing alone" {
+  tab = open_tab("/")
+  enter(tab, "Survey title", "Spring poll")
+  tab.click("Add a group")
+  tab.press("ctrl+z")
+  expect tab.value("Survey title") == "Spring poll"
+  expect text(tab, "#general") == "600 from groups, 400 from anyone"
+}
+
 test "a blank survey has a price, and starting it can be undone" {
   tab = open_tab("/")
   tab.click("New")
