@@ -43,6 +43,34 @@ test "the keys take back a new group, and leave earlier typing alone" {
   expect text(tab, "#general") == "600 from groups, 400 from anyone"
 }
 
+const one_field_of_each_kind: List<Text> = [
+  "Survey title", "Total responses", "Name of group 2", "Target for Union members",
+  "Frequency of Union members", "Name of block 1", "Questions in Top issues", "Screening",
+]
+
+// "x" and "" are refused by a field for numbers, so there they change only what the field shows.
+test "in any field, the keys go back through its typing and then the steps before it" {
+  set_time_limit(120s)
+  field = one_field_of_each_kind[each(0..8)]
+  tab = open_tab("/")
+  original = tab.value(field)
+  for typed in ["7", "x", ""] {
+    tab.click("Remove Family farmers")
+    tab.type(field, typed)
+    for (keys, expected) in [
+      ("ctrl+z", "$5,024.00"),
+      ("ctrl+z", "$8,368.00"),
+      ("ctrl+shift+z", "$5,024.00"),
+      ("ctrl+z", "$8,368.00"),
+      ("ctrl+y", "$5,024.00"),
+      ("ctrl+z", "$8,368.00"),
+    ] {
+      tab.press(keys)
+      expect (tab.value(field), total(tab)) == (original, expected)
+    }
+  }
+}
+
 test "a blank survey has a price, and starting it can be undone" {
   tab = open_tab("/")
   tab.click("New")
