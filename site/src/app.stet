@@ -18,24 +18,21 @@ claim before current.replace(opened) {
   current.would_lose_work(next: opened) returned false or dialog.confirm returned true
 }
 
-type Shortcut = undo | redo
-
-const commands: List<shortcuts.Command<Shortcut>> = [
-  shortcuts.Command { id: Shortcut.undo, label: "Undo", keys: "mod+z" },
-  shortcuts.Command { id: Shortcut.redo, label: "Redo", keys: "mod+shift+z" },
-]
-
-view Page() {
-  var listener = shortcuts.Listener()
-
-  fn press(key: KeyEvent) {
-    shortcut = @listener.press(key, commands) else return
-    match shortcut {
-      :undo => current.step_back()
-      :redo => current.step_forward()
-    }
+// A `shortcuts.Listener` would leave these keys to a field. But the browser's history has the
+// typing in every field and nothing else, so it would take back the wrong step.
+fn press(key: KeyEvent) {
+  keys = shortcuts.keys_of(key) else return
+  match keys {
+    "mod+z" => current.step_back()
+    "mod+shift+z" => current.step_forward()
+    "mod+y" if key.ctrl => current.step_forward()
+    else => return
   }
 
+  key.prevent_default()
+}
+
+view Page() {
   <div on.keydown={press(event)} on.focusout={current.end_step()}>
     <TopBar/>
     <main>

@@ -80,6 +80,15 @@ test "two tabs share the study, and neither can undo the other's work" {
   expect first.is_disabled("Undo")
 }
 
+test "a field that's being typed in shows another tab's change, and can't put back an older one" {
+  (first, second) = (open_tab("/"), open_tab("/"))
+  first.type("Target for Family farmers", "90")
+  enter(second, "Target for Family farmers", "70")
+  expect first.value("Target for Family farmers") == "70"
+  first.press("x")
+  expect second.value("Target for Family farmers") == "70"
+}
+
 test "the page says so if what was saved can't be read" {
   tab = open_tab("/")
   tab.store(each(:unsent, :local), "study", `{"responses":0}`)

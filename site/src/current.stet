@@ -33,6 +33,7 @@ pub live study = @saved.value
 pub live is_unreadable =
   @saved.is_unreadable or (@saved.found is none and @saved_by_old_version.is_unreadable)
 
+pub live is_typing = @before_typing is not none
 pub live can_undo = @has_typed or @history.can_undo()
 pub live can_redo = not @has_typed and @history.can_redo()
 pub live priced = quote.price(@study)
@@ -83,7 +84,10 @@ fn set_as_step(take next: Study) {
 }
 
 pub fn step_back() {
+  // An entry that changed nothing, such as one that was refused, only has to leave its field.
+  has_idle_entry = @is_typing and not @has_typed
   end_step()
+  if has_idle_entry { return }
   var earlier = copy @study
   if @history.undo(edit earlier) { @saved.set(earlier) }
 }

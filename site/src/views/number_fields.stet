@@ -1,5 +1,6 @@
 // Fields for numbers, which change the quote as they're typed in.
 import widgets/toasts
+import ../current
 import ../entry
 import ../study { Frequency, Headcount, QuestionCount, Rate }
 
@@ -57,13 +58,16 @@ view NumberField<T: Owned + Copy>(
   suffix: Str = "",
   on.entry: T,
 ) {
-  var typed: Text? = none
+  var last_entered: Text? = none
   var original = ""
+
+  // Undo or another tab can end the typing, and the field then has to show what the quote uses.
+  live typed = if current.is_typing { @last_entered } else { none }
   live is_wrong = @typed is some(entered) and not entered.is_blank() and parse(entered) is none
 
   fn enter(entered: Str) {
     if @typed is none { @original = text }
-    @typed = entered
+    @last_entered = entered
     if parse(entered) is some(number) {
       on.entry(number)
     } else if parse(@original) is some(number) {
@@ -76,7 +80,7 @@ view NumberField<T: Owned + Copy>(
       toasts.show("{label} is still {prefix}{@original}{suffix}. {hint}", kind: :warning)
     }
 
-    @typed = none
+    @last_entered = none
   }
 
   <span class="field">
