@@ -39,3 +39,13 @@ test "a block that loses its last group says so" {
   expect text(tab, ".audience .warning")
     == "Nobody sees this block, but you still pay to set it up."
 }
+
+test "a block for the general sample is flagged once the groups take every response" {
+  tab = open_tab("/")
+  tab.click("Show Top issues to General sample")
+  enter(tab, "Total responses", "601")
+  expect text(tab, ".audience .warning") == ""
+  enter(tab, "Total responses", "600")
+  expect text(tab, ".audience .warning")
+    == "Nobody sees this block, but you still pay to set it up."
+}
