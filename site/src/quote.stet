@@ -2,7 +2,7 @@
 import fields
 import ./interview { Reward, Seconds }
 import ./screening { People }
-import ./study { Group, Headcount, Segment, Study, Usd }
+import ./study { Block, Group, Headcount, Segment, Study, Usd }
 
 pub data RewardLine {
   key segment: Segment,
@@ -107,4 +107,11 @@ pub fn block_cost(study: Study, position: Size) -> Usd? {
   var shorter = copy study
   _ = shorter.blocks.remove(position)
   (try price(study)).total - (try price(shorter)).total
+}
+
+// Whether the block would be set up, and then answered by nobody.
+pub fn is_unseen(study: Study, block: Block) -> Bool {
+  claim result == every line in reward_lines(study) { not interview.sees(line.segment, block) }
+
+  block.audience is :only([])
 }

@@ -112,7 +112,7 @@ view AudiencePicker(block: Block, on.pick: BlockChange) {
         {label}
       </button>
     }
-    if block.audience is :only([]) {
+    if quote.is_unseen(current.study, block) {
       <small class="warning">"Nobody sees this block, but you still pay to set it up."</small>
     }
   </div>
