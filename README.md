@@ -24,6 +24,7 @@ These are **proved** of the functions that work out the figures, for every study
 |-|-|
 | Screening is one shared pool. It's the fewest people who cover the whole sample and are expected to include every group's target, and each is charged once. Adding a group that the pool already fills adds nobody. | screening.stet, quote.stet |
 | A group's interview is as long as the blocks that it sees. A block for others adds nothing. | interview.stet, quote.stet |
+| A block is flagged as unseen exactly when no respondent sees it, as when it's only for a general sample that's empty. | quote.stet |
 | A group is listed as impossible exactly when its frequency is zero. A study has no price exactly when it has such a group, or its targets add up to more than its responses. | quote.stet |
 | The bottlenecks are the groups that would fall short with one person fewer. There are none if the pool is no larger than the sample. | screening.stet |
 | A reward is the least whole number of cents that meets both the hourly rate and the minimum. Every response gets one reward. | interview.stet, quote.stet |

@@ -113,5 +113,6 @@ pub fn block_cost(study: Study, position: Size) -> Usd? {
 pub fn is_unseen(study: Study, block: Block) -> Bool {
   claim result == every line in reward_lines(study) { not interview.sees(line.segment, block) }
 
-  block.audience is :only([])
+  if study.unreserved() > 0 and interview.sees(:general, block) { return false }
+  study.groups.all(group => not interview.sees(:group(group.id), block))
 }
