@@ -1,5 +1,5 @@
 import csv
-import test_tabs { open_tab }
+import test_tabs { css, open_tab }
 import ../helpers { enter, total }
 
 with test_tabs
@@ -52,4 +52,13 @@ test "the spreadsheet has the quote's lines" {
     "Question setup | 33 | 12.00 | 396.00",
     "Total |  |  | 8368.00",
   ]
+}
+
+test "a group's whole name is printed beside its frequency" {
+  set_time_limit(120s)
+  tab = open_tab("/")
+  enter(tab, "Name of group 3", "Spanish-speaking voters in rural counties")
+  tab.resize(718, 1000)
+  tab.set_printing(true)
+  expect not tab.overflows_horizontally(css(".groups .name > *"))
 }
