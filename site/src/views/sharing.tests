@@ -1,6 +1,7 @@
 import csv
 import test_tabs { css, open_tab }
 import ../helpers { enter, total }
+import ../study { Block, Group, Rates, Study }
 
 with test_tabs
 
@@ -61,4 +62,26 @@ test "a group's whole name is printed beside its frequency" {
   tab.resize(718, 1000)
   tab.set_printing(true)
   expect not tab.overflows_horizontally(css(".groups .name > *"))
+}
+
+// The timeline is a picture, whose blocks have their whole names in the list above it.
+test "nothing is cut off on paper, with the widest entry in every field" {
+  set_time_limit(120s)
+  name = each("W".repeat(60), "Wide words".repeat(6))
+  widest = Study {
+    title: "{name}{name[..20]}",
+    responses: 100_000,
+    groups: [Group { id: 0, name, target: 100_000, frequency: 88.88 }],
+    blocks: [Block { id: 0, name, questions: 200, kind: :written, audience: :only([:group(0)]) }],
+    rates: Rates { screening: 1000, hourly_reward: 1000, minimum_reward: 1000, setup: 1000 },
+  }
+
+  tab = open_tab("/#study={saving.to_link_code(widest)}")
+  expect tab.value("Name of group 1") == name
+  tab.resize(718, 1000)  // A4, less its margins.
+  tab.set_printing(true)
+  expect not tab.overflows_horizontally(css("html"))
+  for part in ["input", "select", "button", "span", "td", "p", "h2", "h3", ".panel"] {
+    expect not tab.overflows_horizontally(css("main {part}:not(.timeline *)"))
+  }
 }
