@@ -8,7 +8,7 @@ li { margin: 0; padding-block: 0.7rem 0.85rem; border-bottom: 1px solid var(--bo
   gap: 0.35rem 0.5rem;
 }
 
-.title-field { margin-inline-start: -0.5rem }
+.fields :global(.title-field) { margin-inline-start: -0.5rem }
 select { width: 100%; min-width: 0 }
 .cost { text-align: end; line-height: 1.3; font-variant-numeric: tabular-nums }
 .cost small { display: block }
@@ -43,7 +43,7 @@ select { width: 100%; min-width: 0 }
 
 @media (width < 42rem) {
   .fields { grid-template-columns: 8.5rem minmax(0, 1fr) 7rem 2.25rem }
-  .title-field { grid-column: 1 / 3 }
+  .fields :global(:is(.title-field, .printed-name)) { grid-column: 1 / 3 }
   .cost { grid-area: 1 / 3 }
   .fields button { grid-area: 1 / 4 }
   select { grid-column: 2 / -1 }

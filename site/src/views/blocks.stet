@@ -6,6 +6,7 @@ import ../interview
 import ../quote
 import ../study { Block, QuestionKind, Usd }
 import ../words
+import ./name_field { NameField }
 import ./number_fields { QuestionsField }
 
 pub view Blocks() {
@@ -48,15 +49,13 @@ view BlockRow(block: Block, cost: Usd?) {
 
   <li>
     <div class="fields">
-      <input
+      <NameField
         id="block-name-{block.id}"
-        class="title-field"
         aria-label="Name of block {block.id + 1}"
         placeholder={block.label()}
         maxlength="60"
-        autocomplete="off"
-        value={block.name}
-        on.input={type_in(:name(value))}
+        name={block.name}
+        on.entry={type_in(:name(value))}
       />
       <QuestionsField
         label="Questions in {block.label()}"

@@ -13,7 +13,7 @@ small { display: block; line-height: 1.25 }
 .name { display: flex; align-items: center; gap: 0.25rem }
 .name .swatch { margin: 0 }
 .name .badge { flex: none }
-.whole { padding-inline-start: calc(0.5rem + 1px); line-height: 1.3 }
+.whole, .name :global(.printed-name) { padding-inline-start: calc(0.5rem + 1px); line-height: 1.3 }
 .need { grid-column: 4; text-align: end; line-height: 1.3; font-variant-numeric: tabular-nums }
 
 .track { height: 6px; margin-top: 0.4rem; border-radius: 3px; background: var(--secondary) }

@@ -4,6 +4,7 @@ import ../current
 import ../screening
 import ../study { Group }
 import ../words
+import ./name_field { NameField }
 import ./number_fields { FrequencyField, HeadcountField }
 
 pub view Groups() {
@@ -79,15 +80,13 @@ view GroupRow(group: Group) {
     <div class="fields">
       <div class="name">
         <span class="swatch"></span>
-        <input
+        <NameField
           id="group-name-{group.id}"
-          class="title-field"
           aria-label="Name of group {group.id + 1}"
           placeholder={group.label()}
           maxlength="60"
-          autocomplete="off"
-          value={group.name}
-          on.input={current.type_in(:group(group.id, :name(value)))}
+          name={group.name}
+          on.entry={current.type_in(:group(group.id, :name(value)))}
         />
         if current.bottlenecks.has(group) { <span class="badge primary">"Bottleneck"</span> }
       </div>

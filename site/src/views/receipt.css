@@ -4,8 +4,8 @@ aside {
   box-shadow: 0 12px 32px -18px rgb(60 35 10 / 35%);
 }
 
-header { display: flex; align-items: center; gap: 1rem }
-header input { margin-inline-end: -0.5rem; text-align: end }
+header { display: flex; align-items: center; justify-content: space-between; gap: 1rem }
+header :global(.title-field) { margin-inline-end: -0.5rem; text-align: end }
 
 .total {
   display: flex;

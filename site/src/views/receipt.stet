@@ -6,6 +6,7 @@ import ../line_items
 import ../quote { Quote }
 import ../words
 import ./bottleneck { Bottleneck }
+import ./name_field { NameField }
 import ./obstacles { Obstacles }
 import ./sharing { ShareButtons }
 
@@ -13,14 +14,12 @@ pub view Receipt() {
   <aside id="quote" class="panel" aria-label="Quote" tabindex="-1">
     <header>
       <h2>"Quote"</h2>
-      <input
-        class="title-field"
+      <NameField
         aria-label="Survey title"
         placeholder="Untitled survey"
         maxlength="80"
-        autocomplete="off"
-        value={current.study.title}
-        on.input={current.type_in(:title(value))}
+        name={current.study.title}
+        on.entry={current.type_in(:title(value))}
       />
     </header>
     if current.priced is some(priced) {

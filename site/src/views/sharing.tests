@@ -81,7 +81,7 @@ test "nothing is cut off on paper, with the widest entry in every field" {
   tab.resize(718, 1000)  // A4, less its margins.
   tab.set_printing(true)
   expect not tab.overflows_horizontally(css("html"))
-  for part in ["input", "select", "button", "span", "td", "p", "h2", "h3", ".panel"] {
-    expect not tab.overflows_horizontally(css("main {part}:not(.timeline *)"))
+  for part in ["input", "select", "button", "span", "th", "td", "p", "h2", "h3", ".panel"] {
+    expect not tab.overflows_horizontally(css("main {part}:not(.timeline *, th *)"))
   }
 }
