@@ -18,3 +18,10 @@ test "a damaged study is refused" {
   )
   expect from_json(json.encode(examples.voters).replace(good, bad)) is none
 }
+
+test "a link with a name of 100,000 words is refused" {
+  var study = copy examples.voters
+  study.groups[2].name = "word ".repeat(100_000)
+  is_refused = from_link_code(to_link_code(study)) is none
+  expect is_refused
+}
