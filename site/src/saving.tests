@@ -1,5 +1,6 @@
 import ./changes { Change }
 import ./examples
+import ./study { Audience, Block, BlockId, Group, GroupId, Rates, Segment }
 
 test "whatever the analyst does, her study reads back" (steps: List<Change>) {
   var study = copy examples.all[each(0, 1)]
@@ -22,6 +23,42 @@ test "a damaged study is refused" {
 test "a link with a name of 100,000 words is refused" {
   var study = copy examples.voters
   study.groups[2].name = "word ".repeat(100_000)
+  is_refused = from_link_code(to_link_code(study)) is none
+  expect is_refused
+}
+
+// The longest that the page's fields can make. JSON needs six bytes for each of these characters.
+fn wordiest_study() -> Study {
+  name = "\u{1}".repeat(60)
+  rates = Rates { screening: 1000, hourly_reward: 1000, minimum_reward: 1000, setup: 1000 }
+  var made = Study { title: "\u{1}".repeat(80), responses: 100_000, rates }
+  for id in 0..study.max_groups {
+    made.groups.push(Group { id, name, target: 100_000, frequency: 100 })
+  }
+
+  for id in 0..study.max_blocks {
+    audience = Audience.only(made.segments())
+    made.blocks.push(Block { id, name, questions: 200, kind: :written, audience })
+  }
+
+  made
+}
+
+// The parts of a study whose types don't limit their size.
+type Unbounded = title | group_name(GroupId) | block_name(BlockId) | audience(BlockId)
+
+test "a link opens the wordiest study, but not one with any part blown up" (part: Unbounded) {
+  set_time_limit(120s)
+  var study = wordiest_study()
+  expect from_link_code(to_link_code(study)) == study
+  filler = "x".repeat(30_000)
+  match part {
+    :title => study.title = filler
+    :group_name(id) => study.groups[id].name = filler
+    :block_name(id) => study.blocks[id].name = filler
+    :audience(id) => study.blocks[id].audience = :only(List.filled(3000, Segment.general))
+  }
+
   is_refused = from_link_code(to_link_code(study)) is none
   expect is_refused
 }
