@@ -36,7 +36,7 @@ These are **proved** of the functions that work out the figures, for every study
 | Working out the price, its lines, a block's cost, the suggestion, a saving or the crowd's dots never overflows or panics. | quote.stet, line_items.stet, relaxing.stet, crowd.stet |
 | A new group sees only the blocks for everyone. Removing a group doesn't change what the others see. Picking a group for a block changes no other pick. | changes.stet |
 | Ids are sound: no two groups or blocks share one, and no audience names a group that isn't there. That's true of the examples, and every edit and every relaxing keeps it true. | study.stet, examples.stet, changes.stet, relaxing.stet |
-| Saved text or a link is only opened if its ids are sound, and every such study reads back as it was written. | saving.stet |
+| Saved text or a link is only opened if its ids are sound, and every such study reads back as it was written, unless its link has over 64,000 characters. That the fields can't make one so long is only tested. | saving.stet |
 
 It's also proved, in app.stet, that the page opens another study only after it has found no work of yours in the open one, or you've said yes. Telling your work from an untouched example is only tested.
 
@@ -47,7 +47,7 @@ The proofs stop at those functions. What connects them to the page is **only tes
 - That the slider offers no target above the present one, which the proof about trying a target assumes.
 - The CSV's text, reading typed numbers, and the browser's storage and address.
 
-These figures are **only tested** too, on generated studies: each block's cost, the headline's figures and the comparison with separate searches, against the plain model in model.tests; the reserve, against a plain binomial sum; that relaxing costs more only if the general sample has a longer interview; and that every group of a priced study is in the crowd. The margin of error, undo, and what the other edits do are tested on examples. The layout for paper was only looked at.
+These figures are **only tested** too, on generated studies: each block's cost, the headline's figures and the comparison with separate searches, against the plain model in model.tests; the reserve, against a plain binomial sum; that relaxing costs more only if the general sample has a longer interview; and that every group of a priced study is in the crowd. The margin of error, undo, and what the other edits do are tested on examples. On paper, it's tested at A4's width that no name or figure is cut off outside the timelines.
 
 ## Where the brief was silent
 

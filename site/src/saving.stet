@@ -3,6 +3,10 @@ import codec
 import json
 import ./study { Study, is_sound }
 
+// The page's fields can't make a code of over 40,000 bytes. One that's far longer would freeze the
+// page, and would do so again at each visit once it was saved.
+const max_link_code_size = 64_000
+
 // The views tell rows apart by their ids, and an unused id may be given to a new group.
 pub fn has_sound_ids(study: Study) -> Bool {
   claim result == is_sound(study)
@@ -28,6 +32,7 @@ pub fn to_link_code(study: Study) -> Text { codec.base64_url(json.encode(study))
 pub fn from_link_code(code: Str) -> Study? {
   claim if result is some(opened) { is_sound(opened) }
 
+  if code.size > max_link_code_size { return none }
   bytes = try codec.from_base64(code)
   from_json(try bytes.utf8())
 }
@@ -35,5 +40,5 @@ pub fn from_link_code(code: Str) -> Study? {
 pub proof fn a_sound_study_reads_back(study: Study) {
   require is_sound(study)
   claim from_json(json.encode(study)) == study
-  claim from_link_code(to_link_code(study)) == study
+  claim if to_link_code(study).size <= 64_000 { from_link_code(to_link_code(study)) == study }
 }
