@@ -29,6 +29,7 @@ expect frequency(each("0.5", ".5", "0.50 %")) == 0.5
 expect frequency(each("", "%", "-1", "100.01", "0.001", "0,5")) is none
 expect rate(each("$12", "12.00")) == 12
 expect rate(each("$", "-1", "0.005", "1,000.01")) is none
+expect rate("+0,400") is none
 expect questions("200") == 200 and questions("201") is none
 
 test "a number reads back as its field shows it" (count: Headcount, share: Frequency, price: Rate) {
