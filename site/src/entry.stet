@@ -37,3 +37,17 @@ test "a number reads back as its field shows it" (count: Headcount, share: Frequ
   expect frequency(share.text().without_trailing_zeros()) == share
   expect rate(price.text()) == price and rate("${price.text().with_commas()}") == price
 }
+
+test "an entry with a comma is read only if that marks its thousands" {
+  for sign in ["", "+", "-"] {
+    for lead in ["", "0", "00", "01", "1", "10", "100", "0,001", ".1", "0.1", "1e0"] {
+      for rest in ["", "0", "4", "40", "000", "001", "400", "4000", "000e-3"] {
+        typed = "{sign}{lead},{rest}"
+        is_thousands = sign != "-" and lead is "1" | "10" | "100" and rest.size == 3
+        meant = if is_thousands { "{lead}{rest}" } else { "no number" }
+        expect (typed, headcount(typed), rate(typed)) == (typed, headcount(meant), rate(meant))
+        expect frequency(typed) is none and questions(typed) is none
+      }
+    }
+  }
+}
