@@ -6,7 +6,8 @@ fn plain_digits(typed: Str) -> Text? {
   text = typed.trim()
   digits = text.replace(",", "")
   if digits == text { return digits }
-  if digits.with_commas() == text and not text.starts_with("0") { digits } else { none }
+  unsigned = text.strip_prefix("+") else text
+  if digits.with_commas() == text and unsigned[0] is '1'..='9' { digits } else { none }
 }
 
 pub fn headcount(typed: Str) -> Headcount? { Headcount.of(try (try plain_digits(typed)).to_int()) }
@@ -43,7 +44,7 @@ test "an entry with a comma is read only if that marks its thousands" {
     for lead in ["", "0", "00", "01", "1", "10", "100", "0,001", ".1", "0.1", "1e0"] {
       for rest in ["", "0", "4", "40", "000", "001", "400", "4000", "000e-3"] {
         typed = "{sign}{lead},{rest}"
-        is_thousands = sign != "-" and lead is "1" | "10" | "100" and rest.size == 3
+        is_thousands = sign != "-" and lead is "1" | "10" | "100" and rest.cut('e').0.size == 3
         meant = if is_thousands { "{lead}{rest}" } else { "no number" }
         expect (typed, headcount(typed), rate(typed)) == (typed, headcount(meant), rate(meant))
         expect frequency(typed) is none and questions(typed) is none
