@@ -34,7 +34,8 @@ These are **proved** of the functions that work out the figures, for every study
 | Trying a target gives the slider's group just that target. A group that ties with it keeps every response that the smaller pool can give. | relaxing.stet |
 | Relaxing lowers only the bottlenecks' targets, and never grows the pool. The saving is just what the total falls by. | relaxing.stet |
 | Working out the price, its lines, a block's cost, the suggestion, a saving or the crowd's dots never overflows or panics. | quote.stet, line_items.stet, relaxing.stet, crowd.stet |
-| A new group sees only the blocks for everyone. Removing a group doesn't change what the others see. Picking a group for a block changes no other pick. | changes.stet |
+| A new group sees only the blocks for everyone. Removing a group doesn't change what the others see. Picking a group for a block changes no other pick, though a block for everyone then goes to that group alone. | changes.stet |
+| An edit leaves alone every group and block that it doesn't name, except that a removed group leaves the audiences. The title, the responses and the rates change only by their own edits. | changes.stet |
 | Ids are sound: no two groups or blocks share one, and no audience names a group that isn't there. That's true of the examples, and every edit and every relaxing keeps it true. | study.stet, examples.stet, changes.stet, relaxing.stet |
 | Saved text or a link is only opened if its ids are sound, and every such study reads back as it was written, unless its link has over 64,000 characters. That the fields can't make one so long is only tested. | saving.stet |
 
@@ -47,7 +48,7 @@ The proofs stop at those functions. What connects them to the page is **only tes
 - That the slider offers no target above the present one, which the proof about trying a target assumes.
 - The CSV's text, reading typed numbers, and the browser's storage and address.
 
-These figures are **only tested** too, on generated studies: each block's cost, the headline's figures and the comparison with separate searches, against the plain model in model.tests; the reserve, against a plain binomial sum; that relaxing costs more only if the general sample has a longer interview; and that every group of a priced study is in the crowd. The margin of error, undo, and what the other edits do are tested on examples. On paper, it's tested at A4's width that no name or figure is cut off outside the timelines.
+These figures are **only tested** too, on generated studies: each block's cost, the headline's figures and the comparison with separate searches, against the plain model in model.tests; the reserve, against a plain binomial sum; that relaxing costs more only if the general sample has a longer interview; and that every group of a priced study is in the crowd. The margin of error, undo, and what the other edits do to the thing that they name are tested on examples. On paper, it's tested at A4's width that no name or figure is cut off outside the timelines.
 
 ## Where the brief was silent
 

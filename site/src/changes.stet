@@ -69,6 +69,22 @@ pub fn apply(edit study: Study, change: Change) {
       }
   }
 
+  // An edit loses nothing but what it names. Other rows keep their places and all that's in them.
+  claim change is :title(_) or study.title == (old study).title
+  claim change is :responses(_) or study.responses == (old study).responses
+  claim change is :rates(_) or study.rates == (old study).rates
+  claim change is :remove_group(_) or every i, group in (old study).groups {
+    (change is :group(id, _) and id == group.id) or study.groups.get(i) == group
+  }
+
+  claim change is :remove_group(_) | :remove_block(_) or every i, block in (old study).blocks {
+    (change is :block(id, _) and id == block.id) or study.blocks.get(i) == block
+  }
+
+  claim if change is :remove_block(id) {
+    study.blocks == (old study).blocks.filter(block => block.id != id)
+  }
+
   match change {
     :title(title) => study.title = title
     :responses(count) => study.responses = count

@@ -8,5 +8,7 @@ pub view NameField(name: Str, placeholder: Str, on.entry: Text, ...input) {
     on.input={on.entry(value)}
     ...
   />
-  <span class="printed-name">if name.is_blank() { "{placeholder}" } else { "{name}" }</span>
+  <span class="printed-name">
+    if name.is_blank() { "{placeholder}" } else { "{name}" }
+  </span>
 }
