@@ -7,6 +7,18 @@ A page that prices a survey's questions and respondent groups together, and show
     stet test           # runs the tests
     stet release        # writes the site to site/dist
 
+## Open questions for the owner
+
+The brief doesn't settle these. The first three let a survey cost more than its quote while every proof holds, so they need an answer before a release.
+
+1. **Do a group's members see its blocks once its target is full?** Here they don't, and count as the general sample. With 1,000 responses and a target of 100 women at 50%, a block for women is priced for 100 people, though about 500 respondents are women. The alternative is to price it for all 500.
+2. **Can one person be in two groups?** Here nobody is. Two groups of 100 at 1% are quoted a pool of 10,000, but if they're the same people and each fills one target, it takes 20,000. The footer states the assumption, and there's a warning only if the frequencies add up to over 100%. The alternative is to ask how groups overlap.
+3. **Should the total cover bad luck?** Here it has the expected pool, which in the first example falls short 49% of the time. The reserve is shown beside it, and could go in it.
+4. **Should groups that nearly tie be relaxed together?** Here only exact ties are. If the example's farmers are at 0.73%, the suggestions after the first take turns, and save $22.20, $11.60 and $45.60. At 0.75% they tie, and the second saves $1,666.
+5. **Is the CSV a whole quote?** Here it has only the lines and the total. It could have the title, the bottleneck, the reserve and the warnings too.
+6. **Are there groups rarer than 1 in 10,000?** Here 0.005% is refused, and so is 0.015%. Finer steps would change the saved format.
+7. **Should the browser keep several quotes?** Here it keeps one. Once she has agreed to replace hers, only Undo or a copied link brings it back.
+
 ## Using it
 
 The page opens on an example, whose frequencies and rates are made up. **New** has a blank survey.
@@ -46,7 +58,7 @@ The proofs stop at those functions. What connects them to the page is **only tes
 - That the page shows their answers, and sends each edit to the right row. Page tests read back figures that were worked out by hand.
 - That the open study comes only from the sources above, even through undo or a second tab. Its ids are checked after each event of a page test.
 - That the slider offers no target above the present one, which the proof about trying a target assumes.
-- The CSV's text, reading typed numbers, and the browser's storage and address.
+- The CSV's text, reading typed numbers, and the browser's storage and address. That work outlasts a killed browser was tried by hand.
 
 These figures are **only tested** too, on generated studies: each block's cost, the headline's figures and the comparison with separate searches, against the plain model in model.tests; the reserve, against a plain binomial sum; that relaxing costs more only if the general sample has a longer interview; and that every group of a priced study is in the crowd. The margin of error, undo, and what the other edits do to the thing that they name are tested on examples. On paper, it's tested at A4's width that no name or figure is cut off outside the timelines.
 
@@ -65,8 +77,9 @@ These figures are **only tested** too, on generated studies: each block's cost, 
 
 The files at the top of site/src are plain types and functions, apart from current.stet, which has the state, and app.stet, which lays out the page. The views are in site/src/views, with their styles and page tests.
 
-The page uses Stet's look, data table, undo history, menus, dialog, toasts, tooltips, shortcuts and icons. It leaves out three parts that might have fitted:
+The page uses Stet's look, data table, undo history, menus, dialog, toasts, tooltips, shortcuts and icons. It leaves out four parts that might have fitted:
 
 - `MultiSelect`, since a block has few possible audiences, and toggles also show who *doesn't* see it.
+- The shortcuts' `Listener`, since it leaves Ctrl+Z in a field to the browser. Here those keys use the page's history everywhere, and all the typing in a field is one step.
 - extra/sortable, since no order changes the price.
 - The data table's `grid`, for editing groups and blocks. Their rows are small forms that change the quote at each key, with a bar or toggles across the whole row.
