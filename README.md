@@ -7,18 +7,6 @@ A page that prices a survey's questions and respondent groups together, and show
     stet test           # runs the tests
     stet release        # writes the site to site/dist
 
-## Open questions for the owner
-
-The brief doesn't settle these. The first three let a survey cost more than its quote while every proof holds, so they need an answer before a release.
-
-1. **Do a group's members see its blocks once its target is full?** Here they don't, and count as the general sample. With 1,000 responses and a target of 100 women at 50%, a block for women is priced for 100 people, though about 500 respondents are women. The alternative is to price it for all 500.
-2. **Can one person be in two groups?** Here nobody is. Two groups of 100 at 1% are quoted a pool of 10,000, but if they're the same people and each fills one target, it takes 20,000. The footer states the assumption, and there's a warning only if the frequencies add up to over 100%. The alternative is to ask how groups overlap.
-3. **Should the total cover bad luck?** Here it has the expected pool, which in the first example falls short 49% of the time. The reserve is shown beside it, and could go in it.
-4. **Should groups that nearly tie be relaxed together?** Here only exact ties are. If the example's farmers are at 0.73%, the suggestions after the first take turns, and save $22.20, $11.60 and $45.60. At 0.75% they tie, and the second saves $1,666.
-5. **Is the CSV a whole quote?** Here it has only the lines and the total. It could have the title, the bottleneck, the reserve and the warnings too.
-6. **Are there groups rarer than 1 in 10,000?** Here 0.005% is refused, and so is 0.015%. Finer steps would change the saved format.
-7. **Should the browser keep several quotes?** Here it keeps one. Once she has agreed to replace hers, only Undo or a copied link brings it back.
-
 ## Using it
 
 The page opens on an example, whose frequencies and rates are made up. **New** has a blank survey.
@@ -29,6 +17,21 @@ The page opens on an example, whose frequencies and rates are made up. **New** h
 4. Copy a link, download the lines as CSV, or print. Your work is kept in the browser, and changes can be undone until you reload or edit in another tab. The browser keeps one quote, so **New** and a link both ask before they replace yours.
 
 ## The rules
+
+The owner has settled these.
+
+- A target is a set number. Further members of a group count as the general sample, and are priced for its interview. A notice says when that matters:
+  - A group's expected number is the responses times its frequency, rounded down, but at most its target plus the size of the general sample.
+  - A quote with a price has a notice for a group exactly when that number is above its target, and the group doesn't see just the same blocks as the general sample. Notices come in the groups' order, below the total and the bottleneck, on screen and on paper.
+  - A notice says what raising that one target to that number would add or save, with the other targets as they are. Its button does so, as one step for Undo, and a double click takes only one.
+- Groups are taken not to overlap, and a person fills one target.
+- The total has the expected pool, which often falls a little short. The reserve for being at least 95% sure is beside it, and not in it.
+- The suggestion relaxes groups together only if they tie exactly, since lowering one of those alone saves no screening.
+- The CSV is the whole quote. Below its lines and total, it has the title, the responses, the bottleneck and the suggestion, the reserve, the notices, the warnings and the footer's two assumptions. Those rows put nothing in the columns of figures, and no title or name can run as a formula.
+- Every link that Copy link gives opens as the same quote. A link whose code has over 64,000 characters is refused, so if a quote is too large for one, Copy link says so and leaves the clipboard alone.
+- A frequency goes in steps of 0.01%, and the browser keeps one quote.
+
+## What's proved and what's tested
 
 These are **proved** of the functions that work out the figures, for every study whose ids are sound, as the last two rows describe.
 
@@ -64,14 +67,12 @@ These figures are **only tested** too, on generated studies: each block's cost, 
 
 ## Where the brief was silent
 
-- Groups are taken not to overlap, and everyone who is invited is taken to finish. If the frequencies add up to over 100%, the page still quotes, and warns that the pool may be too small.
+- Everyone who is invited is taken to finish. If the frequencies add up to over 100%, the page still quotes, and warns that the pool may be too small.
 - Responses that no group reserves form the general sample. Anyone can fill those, and they see only the blocks for everyone or for the general sample.
 - Relaxing a target moves those responses to the general sample. If its interview is the longer one, that can cost more, and the page says so.
-- Groups that tie as the bottleneck are relaxed together, since lowering one alone saves no screening.
-- The pool is an expected value, so it often falls a little short. The quote gives a reserve for being at least 95% sure, and leaves that out of the total.
 - In the picture of the crowd, each share is rounded up to whole dots. If they then don't all fit, the longest searches lose some, but each group of a priced study keeps at least one.
 - A block that nobody sees is still charged for its setup, and is flagged.
-- A study has up to 100,000 responses, 12 groups and 40 blocks of 200 questions. A target is at least 1, a frequency goes in steps of 0.01%, and a rate is in US dollars, up to $1,000.
+- A study has up to 100,000 responses, 12 groups and 40 blocks of 200 questions. A target is at least 1, and a rate is in US dollars, up to $1,000.
 
 ## The code
 
