@@ -1,18 +1,23 @@
 import csv
-import test_tabs { css, open_tab }
+import json
+import test_tabs { BrowserTab, css, open_tab }
 import ../helpers { enter, total }
 import ../study { Block, Group, Rates, Study }
 
 with test_tabs
+
+fn copied_link(tab: BrowserTab) -> Text {
+  link = tab.copied() else panic("a link was copied")
+  (_, fragment) = link.cut('#')
+  "/#{fragment else ""}"
+}
 
 fn link_with_fewer_farmers() -> Text {
   sender = open_tab("/", browser: "sender")
   enter(sender, "Target for Family farmers", "90")
   enter(sender, "Survey title", "Café & “farms” #2")
   sender.click("Copy link")
-  link = sender.copied() else panic("a link was copied")
-  (_, fragment) = link.cut('#')
-  "/#{fragment else ""}"
+  copied_link(sender)
 }
 
 test "a link opens the same quote in another browser, and only once" {
@@ -37,6 +42,38 @@ test "a link that was cut short changes nothing" {
   tab = open_tab(link_with_fewer_farmers().first_bytes(200))
   expect total(tab) == "$8,368.00"
   expect tab.is_visible("That link is damaged, so your quote is unchanged.")
+}
+
+// Its code is as long as a link's can be.
+fn longest_link() -> Text {
+  var study = Study {
+    responses: 1000,
+    groups: [Group { id: 0, name: "", target: 100, frequency: 1 }],
+  }
+
+  study.groups[0].name = "x".repeat(48_000 - json.encode(study).size)
+  code = saving.to_link_code(study)
+  expect code.size == 64_000
+  "/#study={code}"
+}
+
+test "a quote that has outgrown a link isn't copied, until Undo makes it fit again" {
+  set_time_limit(120s)
+  tab = open_tab(longest_link())
+  tab.set_clipboard("Her own notes")
+  tab.click("Add a group")
+  tab.click("Copy link")
+  is_clipboard_kept = tab.copied() == "Her own notes"
+  expect is_clipboard_kept
+  expect tab.is_visible("This quote is too large for a link. Shorten its names, and try again.")
+  expect not tab.is_visible("Copied a link to the quote as it is now.")
+
+  tab.click("Undo")
+  tab.click("Copy link")
+  expect tab.is_visible("Copied a link to the quote as it is now.")
+  other = open_tab(copied_link(tab), browser: "other")
+  is_same_quote = other.stored(:unsent, "study") == tab.stored(:unsent, "study")
+  expect is_same_quote and total(other) == "$5,000.00"
 }
 
 test "the spreadsheet has the quote's lines" {
