@@ -3,6 +3,7 @@ import widgets/shortcuts
 import widgets/toasts
 import widgets/tooltips
 import ./current
+import ./saving
 import ./views/blocks { Blocks }
 import ./views/groups { Groups }
 import ./views/interviews { Interviews }
@@ -17,6 +18,9 @@ import ./views/trade_off { TradeOff }
 claim before current.replace(opened) {
   current.would_lose_work(next: opened) returned false or dialog.confirm returned true
 }
+
+// The page copies nothing but a link that's proved to open.
+claim before Clipboard.write(link) { saving.to_link returned some(link) }
 
 // A `shortcuts.Listener` would leave these keys to a field. But the browser's history has the
 // typing in every field and nothing else, so it would take back the wrong step.

@@ -3,6 +3,8 @@ import codec
 import json
 import ./study { Study, is_sound }
 
+pub const link_prefix = "study="
+
 // The page's fields can't make a code of over 40,000 bytes. One that's far longer would freeze the
 // page, and would do so again at each visit once it was saved.
 const max_link_code_size = 64_000
@@ -35,6 +37,18 @@ pub fn from_link_code(code: Str) -> Study? {
   if code.size > max_link_code_size { return none }
   bytes = try codec.from_base64(code)
   from_json(try bytes.utf8())
+}
+
+// A link to the page at this address, which opens the study there.
+pub fn to_link(address: Str, study: Study) -> Text? {
+  claim if is_sound(study) and result is some(link) {
+    link.cut('#').1 is some(fragment)
+      and fragment.strip_prefix(link_prefix) is some(code)
+      and from_link_code(code) == study
+  }
+
+  (page, _) = address.cut('#')
+  "{page}#{link_prefix}{to_link_code(study)}"
 }
 
 pub proof fn a_sound_study_reads_back(study: Study) {

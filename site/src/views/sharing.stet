@@ -8,8 +8,6 @@ import ../saving
 import ../spreadsheet
 import ./replacing
 
-const link_prefix = "study="
-
 pub view ShareButtons() {
   <div class="row screen-only">
     <button class="small" on.click={await copy_link()}><Icon name={icons.link}/>"Copy link"</button>
@@ -21,8 +19,7 @@ pub view ShareButtons() {
 }
 
 fn copy_link() {
-  (page_address, _) = browser.window.location.href.cut('#')
-  link = "{page_address}#{link_prefix}{saving.to_link_code(current.study)}"
+  link = saving.to_link(browser.window.location.href, current.study) else return
   if await Clipboard.write(link) {
     toasts.show("Copied a link to the quote as it is now.", kind: :success)
   } else {
@@ -37,7 +34,7 @@ fn download() {
 task watch_address {
   restart on router.fragment()
 
-  if router.fragment().strip_prefix(link_prefix) is some(code) { open_link(code) }
+  if router.fragment().strip_prefix(saving.link_prefix) is some(code) { open_link(code) }
 }
 
 action open_link(code: Text) {
