@@ -52,7 +52,8 @@ These are **proved** of the functions that work out the figures, for every study
 | A new group sees only the blocks for everyone. Removing a group doesn't change what the others see. Picking a group for a block changes no other pick, though a block for everyone then goes to that group alone. | changes.stet |
 | An edit leaves alone every group and block that it doesn't name, except that a removed group leaves the audiences. The title, the responses and the rates change only by their own edits. | changes.stet |
 | Ids are sound: no two groups or blocks share one, and no audience names a group that isn't there. That's true of the examples, and every edit and every relaxing keeps it true. | study.stet, examples.stet, changes.stet, relaxing.stet |
-| Saved text or a link is only opened if its ids are sound, and every such study reads back as it was written, unless its link has over 64,000 characters. That the fields can't make one so long is only tested. | saving.stet |
+| Saved text or a link is only opened if its ids are sound, and every such study reads back as it was saved. | saving.stet |
+| Every link that's made for a study reads back as that study, and the page copies nothing but such a link. A study has no link exactly when the code would have over 64,000 characters. That the fields alone can't make one so long is only tested. | saving.stet, app.stet |
 
 It's also proved, in app.stet, that the page opens another study only after it has found no work of yours in the open one, or you've said yes. Telling your work from an untouched example is only tested.
 

@@ -39,16 +39,20 @@ pub fn from_link_code(code: Str) -> Study? {
   from_json(try bytes.utf8())
 }
 
-// A link to the page at this address, which opens the study there.
+// A link to the page at this address, which opens the study there. Returns none if the study is too
+// large for one, as it can be once a link has brought in more than the fields allow.
 pub fn to_link(address: Str, study: Study) -> Text? {
+  claim (result is none) == (to_link_code(study).size > 64_000)
   claim if is_sound(study) and result is some(link) {
     link.cut('#').1 is some(fragment)
       and fragment.strip_prefix(link_prefix) is some(code)
       and from_link_code(code) == study
   }
 
+  code = to_link_code(study)
+  if code.size > max_link_code_size { return none }
   (page, _) = address.cut('#')
-  "{page}#{link_prefix}{to_link_code(study)}"
+  "{page}#{link_prefix}{code}"
 }
 
 pub proof fn a_sound_study_reads_back(study: Study) {

@@ -19,7 +19,14 @@ pub view ShareButtons() {
 }
 
 fn copy_link() {
-  link = saving.to_link(browser.window.location.href, current.study) else return
+  link = saving.to_link(browser.window.location.href, current.study) else {
+    toasts.show(
+      "This quote is too large for a link. Shorten its names, and try again.",
+      kind: :error,
+    )
+    return
+  }
+
   if await Clipboard.write(link) {
     toasts.show("Copied a link to the quote as it is now.", kind: :success)
   } else {
