@@ -1,4 +1,15 @@
 import test_tabs { BrowserTab, css }
+import ./study { Block, Group, Study }
+
+// Everyone is paid $1.20 for "Core", and the women $3.00 more for "Health".
+pub const womens_survey = Study {
+  responses: 1000,
+  groups: [Group { id: 0, name: "Women", target: 100, frequency: 50 }],
+  blocks: [
+    Block { id: 0, name: "Core", questions: 16, kind: :rating },
+    Block { id: 1, name: "Health", questions: 10, kind: :written, audience: :only([:group(0)]) },
+  ],
+}
 
 // All the text of the elements that match, or "" if there are none.
 pub fn text(tab: BrowserTab, selector: Str) -> Text { tab.texts(css(selector)).join(" | ") }

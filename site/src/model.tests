@@ -94,3 +94,20 @@ pub fn total_cents(study: Study) -> Int {
   for block in study.blocks { cents += block.questions * study.rates.setup.units }
   cents + left * reward_cents(study, :general)
 }
+
+fn blocks_seen(study: Study, segment: Segment) -> List<Block> {
+  study.blocks.filter(block => not (block.audience is :only(picked) and not picked.has(segment)))
+}
+
+// Each group that has a notice, with its expected number.
+pub fn notices(study: Study) -> List<(Group, Int)> {
+  general = study.responses - study.groups.sum(group => group.target)
+  var found = List<(Group, Int)>()
+  for group in study.groups {
+    expected = min(study.responses * group.frequency.units / 10_000, group.target + general)
+    is_same = blocks_seen(study, :group(group.id)) == blocks_seen(study, :general)
+    if expected > group.target and not is_same { found.push((group, expected)) }
+  }
+
+  found
+}
