@@ -73,6 +73,7 @@ pub proof fn the_button_does_what_the_notice_said(study: Study, notice: Notice) 
     and now.screened == before.screened
     and now.total == before.total + notice.cost
 
+  // The responses that move lose the general sample's reward, and gain the group's.
   at = study.groups.find(notice.group) else return
   moved = notice.expected - notice.group.target
   prove after.groups
@@ -80,8 +81,6 @@ pub proof fn the_button_does_what_the_notice_said(study: Study, notice: Notice) 
   prove after.unreserved() == study.unreserved() - moved
   prove notice.cost
     == (reward_of(study, :group(notice.group.id)) - reward_of(study, :general)) * moved
-  prove after.groups.sum(group => reward_of(after, :group(group.id)) * group.target)
-    == after.groups.sum(group => reward_of(study, :group(group.id)) * group.target)
   prove after.groups.sum(group => reward_of(study, :group(group.id)) * group.target)
     == study.groups.sum(group => reward_of(study, :group(group.id)) * group.target)
       + reward_of(study, :group(notice.group.id)) * moved
@@ -89,11 +88,7 @@ pub proof fn the_button_does_what_the_notice_said(study: Study, notice: Notice) 
   rewards_by_group(after)
   prove reward_of(after, :general) * after.unreserved()
     == reward_of(study, :general) * study.unreserved() - reward_of(study, :general) * moved
-  prove quote.reward_lines(after).sum(line => line.reward * line.respondents)
-    == quote.reward_lines(study).sum(line => line.reward * line.respondents) + notice.cost
   prove screening.pool(after) == screening.pool(study)
-  prove quote.price(after)?.screening == quote.price(study)?.screening
-  prove quote.price(after)?.setup == quote.price(study)?.setup
 }
 
 proof fn rewards_by_group(study: Study) {
