@@ -1,4 +1,5 @@
-import test_tabs { BrowserTab, css }
+import test_tabs { BrowserTab, css, open_tab }
+import ./saving
 import ./study { Block, Group, Study }
 
 // Everyone is paid $1.20 for "Core", and the women $3.00 more for "Health".
@@ -21,3 +22,5 @@ pub fn enter(tab: BrowserTab, label: Str, typed: Str) {
   tab.type(label, typed)
   tab.press("tab")
 }
+
+pub fn open_study(study: Study) -> BrowserTab { open_tab("/#study={saving.to_link_code(study)}") }

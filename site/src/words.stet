@@ -1,4 +1,5 @@
 // How figures and lists are written on the page.
+import ./notices { Notice }
 import ./study { Frequency, Group, Study, Usd }
 
 pub fn money(amount: Usd) -> Text {
@@ -44,6 +45,15 @@ pub fn lowered_targets(before: Study, after: Study) -> Text {
   }
 
   listed(parts)
+}
+
+// What a notice says, after its group's name.
+pub fn notice(notice: Notice) -> Text {
+  expected = notice.expected.with_commas()
+  effect = if notice.cost < 0 { "save {money(notice.cost.abs())}" } else { "add {money(notice.cost)} to the total" }
+  "About {expected} are expected to respond, but only the target of "
+    + "{notice.group.target.with_commas()} is priced for this group’s interview. "
+    + "Raising just this target to {expected} would {effect}."
 }
 
 expect money(1234.5) == "$1,234.50" and money(-0.05) == "−$0.05"

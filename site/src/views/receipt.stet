@@ -7,6 +7,7 @@ import ../quote { Quote }
 import ../words
 import ./bottleneck { Bottleneck }
 import ./name_field { NameField }
+import ./notice_list { NoticeList }
 import ./obstacles { Obstacles }
 import ./sharing { ShareButtons }
 
@@ -27,6 +28,7 @@ pub view Receipt() {
       <Total priced={priced}/>
       <Bottleneck/>
       <Reserve pool={priced.screened}/>
+      <NoticeList/>
     } else {
       <Obstacles/>
     }
