@@ -1,7 +1,13 @@
-// The itemized quote as a CSV file.
+// The whole quote as a CSV file.
 import csv
+import ./chance
 import ./line_items
+import ./notices
+import ./quote
+import ./relaxing
+import ./screening
 import ./study { Study }
+import ./words
 
 // Excel needs this to read the file as UTF-8.
 const byte_order_mark = "\u{feff}"
@@ -15,5 +21,71 @@ pub fn of(study: Study) -> Text {
   }
 
   sheet.write_row(["Total", "", "", items.sum(item => item.amount).text()])
+
+  // Their figures stay out of the columns, where a sum would take them for charges.
+  for remark in remarks(study) { sheet.write_row([remark, "", "", ""]) }
   "{byte_order_mark}{sheet.take_text()}"
+}
+
+// What the page says about a price, beyond its lines and its total.
+fn remarks(study: Study) -> List<Text> {
+  priced = quote.price(study) else return []
+  var said: List<Text> = [
+    "Survey: {if study.title.is_blank() { words.untitled } else { study.title }}",
+    "Responses: {study.responses.with_commas()}",
+    bottleneck(study),
+  ]
+
+  if relaxing.lever(study) is some(lever)
+      and relaxing.what_if(study, lever, lever.suggested) is some(suggestion) {
+    said.push(
+      "Suggestion: Relaxing {words.lowered_targets(study, suggestion.study)} would cut the pool to "
+        + "{suggestion.quote.screened.with_commas()} and {words.saving(suggestion.saving)}."
+    )
+  }
+
+  extra = chance.reserve(study.groups, priced.screened)
+  if extra > 0 {
+    said.push(
+      "Reserve: The total assumes average luck. To be {chance.confidence_percent}% sure of filling "
+        + "every group, hold {words.money(study.rates.screening * extra)} in reserve to screen "
+        + "{extra.with_commas()} more."
+    )
+  }
+
+  for notice in notices.of(study) {
+    said.push("Notice for {notice.group.label()}: {words.notice(notice)}")
+  }
+
+  said + warnings(study) + [
+    "Assumption: Groups don’t overlap.",
+    "Assumption: Everyone who is invited finishes the survey.",
+  ]
+}
+
+fn bottleneck(study: Study) -> Text {
+  groups = screening.bottlenecks(study)
+  match groups.size {
+    0 => "No bottleneck: No target adds to the pool."
+    1 => "Bottleneck: {words.names(groups)}"
+    else => "Tied as the bottleneck: {words.names(groups)}"
+  }
+}
+
+fn warnings(study: Study) -> List<Text> {
+  var said = List<Text>()
+  if screening.must_overlap(study) {
+    said.push(
+      "Warning: The groups’ frequencies add up to over 100%, so some people are in several groups. "
+        + "Each person fills only one target, so you may have to screen more than this quote says."
+    )
+  }
+
+  for block in study.blocks {
+    if quote.is_unseen(study, block) {
+      said.push("Warning: Nobody sees the block “{block.label()}”, but you still pay to set it up.")
+    }
+  }
+
+  said
 }

@@ -1,12 +1,20 @@
 import ./examples { voters }
+import ./helpers { womens_survey }
 import ./model { Draft }
-import ./study { Usd }
+import ./study { Block, Group, Usd }
 
-test "the sheet reads back as the quote's lines, and then its total" (draft: Draft) {
+// The first cell of each row below the total.
+fn below_total(study: Study) -> List<Text> {
+  csv.rows(of(study), ',')[line_items.of(study).size + 2..].map(row => row[0])
+}
+
+test "the sheet reads back as the quote's lines, its total, and then no more figures" (
+  draft: Draft,
+) {
   study = draft.study()
   items = line_items.of(study)
   rows = csv.rows(of(study), ',')
-  expect rows.size == items.size + 2
+  expect rows.size == items.size + 2 + remarks(study).size
   for i, item in items {
     [name, count, price, amount] = rows[i + 1] else panic("a row has four cells")
     expect name == item.name and count.to_int() == item.quantity
@@ -14,6 +22,7 @@ test "the sheet reads back as the quote's lines, and then its total" (draft: Dra
   }
 
   expect Usd.read(rows[items.size + 1][3])?.units == model.total_cents(study)
+  for row in rows[items.size + 2..] { expect row[1..] == ["", "", ""] }
 }
 
 test "a group's name can't move its figures to another cell" {
@@ -21,4 +30,74 @@ test "a group's name can't move its figures to another cell" {
   name = each("Farmers, retired", `The "undecided"`, "Two\nlines", "=1+1", "Québécois")
   study.groups[0].name = name
   expect csv.rows(of(study), ',')[2] == ["Rewards: {name}", "200", "1.50", "300.00"]
+}
+
+test "the women's survey has its title as text, a notice, and no suggestion or reserve" {
+  expect below_total(Study { ..womens_survey, title: `=1+1, "draft"` }) == [
+    `Survey: =1+1, "draft"`,
+    "Responses: 1,000",
+    "No bottleneck: No target adds to the pool.",
+    "Notice for Women: About 500 are expected to respond, but only the target of 100 is priced for "
+      + "this group’s interview. Raising just this target to 500 would add $1,200.00 to the total.",
+    "Assumption: Groups don’t overlap.",
+    "Assumption: Everyone who is invited finishes the survey.",
+  ]
+}
+
+expect below_total(Study { ..voters, title: each("", "  ") })[0] == "Survey: Untitled survey"
+
+test "groups that tie are all named, and a bottleneck of one response has no suggestion" {
+  var study = copy voters
+  study.groups[2].target = 60
+  expect below_total(study)[2..4] == [
+    "Tied as the bottleneck: Family farmers and Young veterans",
+    "Suggestion: Relaxing Family farmers from 60 to 30 and Young veterans from 100 to 50 would cut "
+      + "the pool to 4,000 and save $1,666.00.",
+  ]
+
+  study.groups[2] = Group { ..study.groups[2], target: 1, frequency: 0.01 }
+  expect below_total(study)[2] == "Bottleneck: Family farmers"
+  expect below_total(study)[3].starts_with("Reserve: ")
+}
+
+// It has every kind of row, with this name in each one that takes a name.
+fn with_every_remark(name: Str) -> Study {
+  Study {
+    title: name,
+    responses: 1000,
+    groups: [
+      Group { id: 0, name, target: 100, frequency: 100 },
+      Group { id: 1, name, target: 100, frequency: 1 },
+    ],
+    blocks: [
+      Block { id: 0, name, questions: 1, kind: :rating, audience: :only([]) },
+      Block { id: 1, name: "Seen", questions: 1, kind: :rating, audience: :only([:group(0)]) },
+      Block { id: 2, name: "", questions: 1, kind: :rating, audience: :only([]) },
+    ],
+  }
+}
+
+test "the warnings are of frequencies over 100%, and of each block that nobody sees" {
+  expect below_total(with_every_remark("Pets")).filter(row => row.starts_with("Warning")) == [
+    "Warning: The groups’ frequencies add up to over 100%, so some people are in several groups. "
+      + "Each person fills only one target, so you may have to screen more than this quote says.",
+    "Warning: Nobody sees the block “Pets”, but you still pay to set it up.",
+    "Warning: Nobody sees the block “Block 3”, but you still pay to set it up.",
+  ]
+}
+
+test "no title or name runs as a formula, wherever a spreadsheet splits the cells" {
+  for before in ["", " ", "\t", "\r", "a\n", "a,", "a;", `a",`] {
+    for sign in ["=", "+", "-", "@"] {
+      name = "{before}{sign}SUM(A1)"
+      sheet = of(with_every_remark(name))
+      for split in [",", ";", "\t", "\n", "\r"] {
+        expect not sheet.contains("{split}{sign}SUM") and not sheet.contains("{split}\"{sign}SUM")
+      }
+
+      // That's two rewards, the title, the bottleneck, the suggestion, a notice and a block.
+      rows = csv.rows(sheet, ',')
+      expect rows.count(row => row[0].contains("SUM(A1)")) == 7 and rows.all(row => row.size == 4)
+    }
+  }
 }

@@ -2,6 +2,8 @@
 import ./notices { Notice }
 import ./study { Frequency, Group, Study, Usd }
 
+pub const untitled = "Untitled survey"
+
 pub fn money(amount: Usd) -> Text {
   sign = if amount < 0 { "−" } else { "" }
   "{sign}${amount.abs().text().with_commas()}"

@@ -17,7 +17,7 @@ pub view Receipt() {
       <h2>"Quote"</h2>
       <NameField
         aria-label="Survey title"
-        placeholder="Untitled survey"
+        placeholder={words.untitled}
         maxlength="80"
         name={current.study.title}
         on.entry={current.type_in(:title(value))}

@@ -76,7 +76,7 @@ test "a quote that has outgrown a link isn't copied, until Undo makes it fit aga
   expect is_same_quote and total(other) == "$5,000.00"
 }
 
-test "the spreadsheet has the quote's lines" {
+test "the spreadsheet has the quote's lines, and then the rest of it" {
   tab = open_tab("/")
   tab.click("Download CSV")
   expect csv.rows(tab.downloads()[0].text(), ',').map(row => row.join(" | ")) == [
@@ -89,7 +89,43 @@ test "the spreadsheet has the quote's lines" {
     "Rewards: General sample | 400 | 1.20 | 480.00",
     "Question setup | 33 | 12.00 | 396.00",
     "Total |  |  | 8368.00",
+    "Survey: Statewide voter priorities |  |  | ",
+    "Responses: 1,000 |  |  | ",
+    "Bottleneck: Family farmers |  |  | ",
+    "Suggestion: Relaxing Family farmers from 120 to 60 would cut the pool to 8,000 and save "
+      + "$3,272.00. |  |  | ",
+    "Reserve: The total assumes average luck. To be 95% sure of filling every group, hold $986.80 "
+      + "in reserve to screen 2,467 more. |  |  | ",
+    "Assumption: Groups don’t overlap. |  |  | ",
+    "Assumption: Everyone who is invited finishes the survey. |  |  | ",
   ]
+}
+
+// What follows the label, in each of the sheet's rows that starts with it.
+fn labeled(rows: [List<Text>], label: Str) -> List<Text> {
+  rows.filter_map(row => Text(try row[0].strip_prefix(label)))
+}
+
+test "the spreadsheet says what the page does, after each of a series of edits" {
+  set_time_limit(120s)
+  tab = open_tab("/")
+  for i, (field, typed) in [
+    ("Target for Family farmers", "60"),       // A tie.
+    ("Frequency of First-time voters", "99"),  // A notice, and frequencies over 100%.
+    ("Frequency of Union members", "40"),      // A second notice.
+    ("Screening", "0"),                        // A reserve that's free.
+    ("Total responses", "20,000"),             // No bottleneck or reserve, and four notices.
+  ] {
+    enter(tab, field, typed)
+    tab.click("Download CSV")
+    rows = csv.rows(tab.downloads()[i].text(), ',')
+    expect labeled(rows, "Suggestion: ") == tab.texts(css("#bottleneck p:has(strong)"))
+    expect labeled(rows, "Reserve: ") == tab.texts(css("#reserve"))
+    expect labeled(rows, "Notice for ") == tab.texts(css(".notice p"))
+    expect labeled(rows, "Warning: ").size == tab.count(css("#overlap"))
+  }
+
+  expect tab.count(css(".notice")) == 4
 }
 
 test "a group's whole name is printed beside its frequency" {
