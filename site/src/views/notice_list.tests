@@ -1,6 +1,6 @@
 import test_tabs { css }
 import ../helpers { enter, open_study, text, total, womens_survey }
-import ../study { Block, Group, Study }
+import ../study { Audience, Block, Group, Rates, Study }
 
 with test_tabs
 
@@ -81,6 +81,31 @@ test "a dozen notices leave the total and the bottleneck together above them, an
     expect tab.bounding_box(css(".notice.tone-11")).y >= bottleneck.y + bottleneck.height
     expect tab.texts(css("#quote .notice p")).size == 12
     expect tab.is_visible("Raise the target to 80 for Zone 12") == not is_printing
+    expect not tab.overflows_horizontally(css("html"))
+  }
+}
+
+test "the largest study's notices are right to the cent, and aren't cut off on a phone or on paper" {
+  set_time_limit(120s)
+  rates = Rates { screening: 1000, hourly_reward: 1000, minimum_reward: 0, setup: 1000 }
+  var largest = Study { responses: 100_000, rates }
+  for id in 0..12 {
+    largest.groups.push(Group { id, name: "W".repeat(60), target: 1, frequency: 100 })
+  }
+
+  for id in 0..40 {
+    audience = Audience.only([:general])
+    largest.blocks.push(Block { id, name: "", questions: 200, kind: :written, audience })
+  }
+
+  // That's 99,988 rewards of $133,333.34.
+  tab = open_study(largest)
+  said = tab.texts(css(".notice p"))
+  expect said.count(it => it.ends_with("to 99,989 would save $13,331,733,999.92.")) == 12
+  for (width, is_printing) in [(360, false), (718, true)] {
+    tab.resize(width, 800)
+    tab.set_printing(is_printing)
+    expect not tab.overflows_horizontally(css(".notice"))
     expect not tab.overflows_horizontally(css("html"))
   }
 }
