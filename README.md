@@ -13,8 +13,8 @@ The page opens on an example, whose frequencies and rates are made up. **New** h
 
 1. Say how many responses you want, and add groups with a target and an expected frequency. The dots and bars show how far into the crowd each search goes.
 2. Add question blocks, and pick who sees each. Every group gets its own interview length and reward.
-3. Read the quote. It names the bottleneck, and what relaxing it would save. A slider tries other targets, and shows what they do to the margin of error.
-4. Copy a link, download the lines as CSV, or print. Your work is kept in the browser, and changes can be undone until you reload or edit in another tab. The browser keeps one quote, so **New** and a link both ask before they replace yours.
+3. Read the quote. It names the bottleneck, and what relaxing it would save. A slider tries other targets, and shows what they do to the margin of error. A notice says if more of a group will answer than were priced for its interview.
+4. Copy a link, download the quote as CSV, or print. Your work is kept in the browser, and changes can be undone until you reload or edit in another tab. The browser keeps one quote, so **New** and a link both ask before they replace yours.
 
 ## The rules
 
@@ -33,7 +33,7 @@ The owner has settled these.
 
 ## What's proved and what's tested
 
-These are **proved** of the functions that work out the figures, for every study whose ids are sound, as the last two rows describe.
+These are **proved** of the functions that work out the figures, for every study whose ids are sound, as the row on ids describes.
 
 | Rule | In site/src |
 |-|-|
@@ -48,12 +48,14 @@ These are **proved** of the functions that work out the figures, for every study
 | A study with a price has a suggested target exactly when lower targets could shrink the pool. No targets for the present bottlenecks give a smaller pool than it does, and any higher one gives a larger pool. | relaxing.stet |
 | Trying a target gives the slider's group just that target. A group that ties with it keeps every response that the smaller pool can give. | relaxing.stet |
 | Relaxing lowers only the bottlenecks' targets, and never grows the pool. The saving is just what the total falls by. | relaxing.stet |
-| Working out the price, its lines, a block's cost, the suggestion, a saving or the crowd's dots never overflows or panics. | quote.stet, line_items.stet, relaxing.stet, crowd.stet |
+| A study has notices for just the groups that the rule above gives, in their order and with their expected numbers. One with no price has none. | notices.stet |
+| The edit that a notice's button makes sets that one target to the expected number. It changes the total by just the notice's amount, and never changes the pool or takes the price away. | notices.stet |
+| Working out the price, its lines, a block's cost, the suggestion, a saving, the notices or the crowd's dots never overflows or panics. | quote.stet, line_items.stet, relaxing.stet, notices.stet, crowd.stet |
 | A new group sees only the blocks for everyone. Removing a group doesn't change what the others see. Picking a group for a block changes no other pick, though a block for everyone then goes to that group alone. | changes.stet |
 | An edit leaves alone every group and block that it doesn't name, except that a removed group leaves the audiences. The title, the responses and the rates change only by their own edits. | changes.stet |
 | Ids are sound: no two groups or blocks share one, and no audience names a group that isn't there. That's true of the examples, and every edit and every relaxing keeps it true. | study.stet, examples.stet, changes.stet, relaxing.stet |
 | Saved text or a link is only opened if its ids are sound, and every such study reads back as it was saved. | saving.stet |
-| Every link that's made for a study reads back as that study, and the page copies nothing but such a link. A study has no link exactly when the code would have over 64,000 characters. That the fields alone can't make one so long is only tested. | saving.stet, app.stet |
+| Every link that's made for a study reads back as that study, and the page gives `Clipboard.write` nothing but such a link. A study has no link exactly when the code would have over 64,000 characters. That the fields alone can't make one so long is only tested. | saving.stet, app.stet |
 
 It's also proved, in app.stet, that the page opens another study only after it has found no work of yours in the open one, or you've said yes. Telling your work from an untouched example is only tested.
 
@@ -62,7 +64,10 @@ The proofs stop at those functions. What connects them to the page is **only tes
 - That the page shows their answers, and sends each edit to the right row. Page tests read back figures that were worked out by hand.
 - That the open study comes only from the sources above, even through undo or a second tab. Its ids are checked after each event of a page test.
 - That the slider offers no target above the present one, which the proof about trying a target assumes.
-- The CSV's text, reading typed numbers, and the browser's storage and address. That work outlasts a killed browser was tried by hand.
+- A notice's wording and its place in the quote, and that its button is one step and ignores a double click's second half.
+- The CSV's text: that its figures are the page's, and that no name runs as a formula. No spreadsheet program has been tried.
+- That Copy link is given the open study, and what it says if there's no link.
+- Reading typed numbers, and the browser's storage and address. That work outlasts a killed browser was tried by hand.
 
 These figures are **only tested** too, on generated studies: each block's cost, the headline's figures and the comparison with separate searches, against the plain model in model.tests; the reserve, against a plain binomial sum; that relaxing costs more only if the general sample has a longer interview; and that every group of a priced study is in the crowd. The margin of error, undo, and what the other edits do to the thing that they name are tested on examples. On paper, it's tested at A4's width that no name or figure is cut off outside the timelines.
 
@@ -72,6 +77,7 @@ These figures are **only tested** too, on generated studies: each block's cost, 
 - Responses that no group reserves form the general sample. Anyone can fill those, and they see only the blocks for everyone or for the general sample.
 - Relaxing a target moves those responses to the general sample. If its interview is the longer one, that can cost more, and the page says so.
 - In the picture of the crowd, each share is rounded up to whole dots. If they then don't all fit, the longest searches lose some, but each group of a priced study keeps at least one.
+- A group whose blocks differ from the general sample's but pay the same still has its notice, which says that it would add $0.00.
 - A block that nobody sees is still charged for its setup, and is flagged.
 - A study has up to 100,000 responses, 12 groups and 40 blocks of 200 questions. A target is at least 1, and a rate is in US dollars, up to $1,000.
 
