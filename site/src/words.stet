@@ -52,7 +52,12 @@ pub fn lowered_targets(before: Study, after: Study) -> Text {
 // What a notice says, after its group's name.
 pub fn notice(notice: Notice) -> Text {
   expected = notice.expected.with_commas()
-  effect = if notice.cost < 0 { "save {money(notice.cost.abs())}" } else { "add {money(notice.cost)} to the total" }
+  effect = if notice.cost < 0 {
+    "save {money(notice.cost.abs())}"
+  } else {
+    "add {money(notice.cost)} to the total"
+  }
+
   "About {expected} are expected to respond, but only the target of "
     + "{notice.group.target.with_commas()} is priced for this group’s interview. "
     + "Raising just this target to {expected} would {effect}."
