@@ -27,7 +27,16 @@ The owner has settled these.
 - Groups are taken not to overlap, and a person fills one target.
 - The total has the expected pool, which often falls a little short. The reserve for being at least 95% sure is beside it, and not in it.
 - The suggestion relaxes groups together only if they tie exactly, since lowering one of those alone saves no screening.
-- The CSV is the whole quote. Below its lines and total, it has the title, the responses, the bottleneck and the suggestion, the reserve, the notices, the warnings and the footer's two assumptions. Those rows put nothing in the columns of figures, and no title or name can run as a formula.
+- A quote may have a budget, from $0.01 to $100,000,000.00, and each group a least target, from 1 to 100,000. Neither changes a total. A blank least target counts as 1, and one at or above the target holds the group where it is. It never raises a target, or stops you from typing a lower one.
+- No fit, suggestion or slider lowers a group to below its least target. The suggestion is for the smallest pool that the bottlenecks' least targets allow. If one holds a bottleneck where it is, there's no suggestion or slider, and the page says why.
+- A quote with a price and a budget says how much is left, or how far over it is. A total equal to the budget is within it. The reserve isn't counted, but the quote says when what's left wouldn't cover it.
+- A quote that's over its budget offers a fit:
+  - The plan for N people gives each group as many as N people are expected to include, rounded down, but no more than its present target. It's priced as any quote is, so its own pool may be under N.
+  - N runs from the number of responses up to the present pool. A plan is allowed unless it lowers a group to below its least target.
+  - The fit is the allowed plan with the largest N whose total is within the budget. A smaller N can cost more. The fit's button sets its targets and nothing else, as one step for Undo, and a double click does no more.
+  - If there's no fit, the quote gives the lowest total of any allowed plan, taking the largest N of equally cheap ones. It names each of that plan's bottlenecks that its least target keeps from going lower.
+- The budget, what's left or over, the fit or why there's none, and any least targets are on paper too.
+- The CSV is the whole quote. Below its lines and total, it has the title, the responses, the bottleneck and the suggestion, the reserve, the budget and the fit, the least targets, the notices, the warnings and the footer's two assumptions. Those rows put nothing in the columns of figures, and no title or name can run as a formula.
 - Every link that Copy link gives opens as the same quote. A link whose code has over 64,000 characters is refused, so if a quote is too large for one, Copy link says so and leaves the clipboard alone.
 - A frequency goes in steps of 0.01%, and the browser keeps one quote.
 
