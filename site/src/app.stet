@@ -5,6 +5,7 @@ import widgets/tooltips
 import ./current
 import ./saving
 import ./views/blocks { Blocks }
+import ./views/budget { BudgetPanel }
 import ./views/groups { Groups }
 import ./views/interviews { Interviews }
 import ./views/pool { CrowdPicture, Headline, SharingNote }
@@ -62,6 +63,7 @@ view Worksheet() {
       <Groups/>
       <SharingNote/>
     </section>
+    <BudgetPanel/>
     <TradeOff/>
     <Blocks/>
     <Interviews/>

@@ -1,11 +1,15 @@
 // Every way in which the analyst can change a study.
 import ./interview { sees }
 import ./study {
-  Audience, Block, BlockId, Frequency, Group, GroupId, Headcount, QuestionCount, QuestionKind,
-  Rates, Segment, Study, has_segment, is_sound,
+  Audience, Block, BlockId, Budget, Frequency, Group, GroupId, Headcount, QuestionCount,
+  QuestionKind, Rates, Segment, Study, has_segment, is_sound,
 }
 
-pub type GroupChange = name(Text) | target(Headcount) | frequency(Frequency)
+pub type GroupChange =
+  | name(Text)
+  | target(Headcount)
+  | frequency(Frequency)
+  | least_target(Headcount?)
 
 pub type BlockChange =
   | name(Text)
@@ -24,6 +28,7 @@ pub type Change =
   | block(BlockId, BlockChange)
   | remove_block(BlockId)
   | rates(Rates)
+  | budget(Budget?)
 
 spec fn is_picked(segment: Segment, block: Block) -> Bool {
   block.audience is :only(picked) and picked.has(segment)
@@ -73,6 +78,7 @@ pub fn apply(edit study: Study, change: Change) {
   claim change is :title(_) or study.title == (old study).title
   claim change is :responses(_) or study.responses == (old study).responses
   claim change is :rates(_) or study.rates == (old study).rates
+  claim change is :budget(_) or study.budget == (old study).budget
   claim change is :remove_group(_) or every i, group in (old study).groups {
     (change is :group(id, _) and id == group.id) or study.groups.get(i) == group
   }
@@ -100,6 +106,7 @@ pub fn apply(edit study: Study, change: Change) {
     }
     :remove_block(id) => study.blocks.retain(block => block.id != id)
     :rates(rates) => study.rates = rates
+    :budget(budget) => study.budget = budget
   }
 }
 
@@ -122,6 +129,7 @@ fn change_group(edit group: Group, change: GroupChange) {
     :name(name) => group.name = name
     :target(target) => group.target = target
     :frequency(frequency) => group.frequency = frequency
+    :least_target(least) => group.least_target = least
   }
 }
 

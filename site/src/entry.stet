@@ -1,5 +1,5 @@
 // Reads numbers as people type them, such as "1,000", "0.5%" and "$12".
-import ./study { Frequency, Headcount, Percent, QuestionCount, Rate, Usd }
+import ./study { Budget, Frequency, Headcount, Percent, QuestionCount, Rate, Usd }
 
 // A comma is only taken between thousands, so that "1,5" is never read as 15.
 fn plain_digits(typed: Str) -> Text? {
@@ -19,9 +19,20 @@ pub fn frequency(typed: Str) -> Frequency? {
   Frequency.of(try Percent.read(number.trim()))
 }
 
-pub fn rate(typed: Str) -> Rate? {
+fn dollars(typed: Str) -> Usd? {
   number = typed.trim().strip_prefix("$") else typed
-  Rate.of(try Usd.read(try plain_digits(number)))
+  Usd.read(try plain_digits(number))
+}
+
+pub fn rate(typed: Str) -> Rate? { Rate.of(try dollars(typed)) }
+
+// These two may be left blank, which reads as `some(none)`.
+pub fn budget(typed: Str) -> Budget?? {
+  if typed.is_blank() { some(none) } else { some(some(try Budget.of(try dollars(typed)))) }
+}
+
+pub fn least_target(typed: Str) -> Headcount?? {
+  if typed.is_blank() { some(none) } else { some(some(try headcount(typed))) }
 }
 
 expect headcount(each("1000", " 1,000 ")) == 1000
@@ -32,6 +43,11 @@ expect rate(each("$12", "12.00")) == 12
 expect rate(each("$", "-1", "0.005", "1,000.01")) is none
 expect rate("+0,400") is none
 expect questions("200") == 200 and questions("201") is none
+expect budget(each("", " ")) is some(none) and least_target(each("", " ")) is some(none)
+expect budget("0.01") == some(0.01) and budget("$100,000,000.00") == some(100_000_000)
+expect budget(each("$", "0", "-1", "0.005", "4,50", "100,000,000.01", "lots")) is none
+expect least_target("1") == some(1) and least_target("100,000") == some(100_000)
+expect least_target(each("0", "-5", "2.5", "1,5", "100001", "few")) is none
 
 test "a number reads back as its field shows it" (count: Headcount, share: Frequency, price: Rate) {
   expect headcount(count.with_commas()) == count

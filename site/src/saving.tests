@@ -16,6 +16,9 @@ test "a damaged study is refused" {
     (`"id":2,"name":"Family`, `"id":7,"name":"Family`),
     (`0.75`, `-0.75`),
     (`"target":120`, `"target":0`),
+    (`"target":120`, `"target":120,"least_target":0`),
+    (`"responses":1000`, `"responses":1000,"budget":0`),
+    (`"responses":1000`, `"responses":1000,"budget":100000000.01`),
   )
   expect from_json(json.encode(examples.voters).replace(good, bad)) is none
 }
@@ -31,9 +34,9 @@ test "a link with a name of 100,000 words is refused" {
 fn wordiest_study() -> Study {
   name = "\u{1}".repeat(60)
   rates = Rates { screening: 1000, hourly_reward: 1000, minimum_reward: 1000, setup: 1000 }
-  var made = Study { title: "\u{1}".repeat(80), responses: 100_000, rates }
+  var made = Study { title: "\u{1}".repeat(80), responses: 100_000, rates, budget: 100_000_000 }
   for id in 0..study.max_groups {
-    made.groups.push(Group { id, name, target: 100_000, frequency: 100 })
+    made.groups.push(Group { id, name, target: 100_000, frequency: 100, least_target: 100_000 })
   }
 
   for id in 0..study.max_blocks {

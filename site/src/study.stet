@@ -6,6 +6,7 @@ pub const max_responses = 100_000
 pub const max_blocks = 40
 pub const max_questions = 200
 pub const max_rate = 1000
+pub const max_budget = 100_000_000
 
 // The page has a color for each of this many groups.
 pub const max_groups = 12
@@ -18,9 +19,16 @@ pub type BlockId = Int where 0 <= it < max_blocks
 pub type QuestionCount = Int where 1 <= it <= max_questions
 pub type Usd = Decimal(2)
 pub type Rate = Usd where 0 <= it.units <= max_rate * 100
+pub type Budget = Usd where 1 <= it.units <= max_budget * 100
 
 // `target` of the responses have to come from this group, which is `frequency` of the population.
-pub data Group { key id: GroupId, name: Text, target: Headcount, frequency: Frequency }
+pub data Group {
+  key id: GroupId,
+  name: Text,
+  target: Headcount,
+  frequency: Frequency,
+  least_target: Headcount? = none,  // The fewest responses that the analyst would accept.
+}
 
 // Every respondent is in one segment. The general sample has the responses that no group reserves.
 pub type Segment = group(GroupId) | general
@@ -59,6 +67,7 @@ pub data Study {
   groups: Groups = [],
   blocks: Blocks = [],
   rates: Rates = Rates {},
+  budget: Budget? = none,
 }
 
 pub Study is Json

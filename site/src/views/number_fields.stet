@@ -2,7 +2,7 @@
 import widgets/toasts
 import ../current
 import ../entry
-import ../study { Frequency, Headcount, QuestionCount, Rate }
+import ../study { Budget, Frequency, Headcount, QuestionCount, Rate }
 
 pub view HeadcountField(label: Str, number: Headcount, on.entry: Headcount) {
   <NumberField
@@ -10,6 +10,16 @@ pub view HeadcountField(label: Str, number: Headcount, on.entry: Headcount) {
     text={number.with_commas()}
     parse={entry.headcount}
     hint="Enter a whole number from 1 to {study.max_responses.with_commas()}."
+    on.entry={on.entry(value)}
+  />
+}
+
+pub view LeastTargetField(label: Str, number: Headcount?, on.entry: Headcount?) {
+  <NumberField
+    label={label}
+    text={number?.with_commas() else ""}
+    parse={entry.least_target}
+    hint="Enter a whole number from 1 to {study.max_responses.with_commas()}, or leave it blank."
     on.entry={on.entry(value)}
   />
 }
@@ -47,6 +57,17 @@ pub view RateField(label: Str, number: Rate, on.entry: Rate) {
   />
 }
 
+pub view BudgetField(label: Str, number: Budget?, on.entry: Budget?) {
+  <NumberField
+    label={label}
+    text={number?.text().with_commas() else ""}
+    prefix="$"
+    parse={entry.budget}
+    hint="Enter dollars and cents, from 0.01 to {study.max_budget.with_commas()}, or leave it blank."
+    on.entry={on.entry(value)}
+  />
+}
+
 // While the entry can't be read, the number goes back to what it was before the typing began.
 // Otherwise "2000000" would leave 20,000 behind, as the last part of it that was in range.
 view NumberField<T: Owned + Copy>(
@@ -77,7 +98,8 @@ view NumberField<T: Owned + Copy>(
 
   fn finish() {
     if @typed is some(entered) and parse(entered) is none {
-      toasts.show("{label} is still {prefix}{@original}{suffix}. {hint}", kind: :warning)
+      kept = if @original.is_empty() { "blank" } else { "{prefix}{@original}{suffix}" }
+      toasts.show("{label} is still {kept}. {hint}", kind: :warning)
     }
 
     @last_entered = none

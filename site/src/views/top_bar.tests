@@ -46,13 +46,17 @@ test "the keys take back a new group, and leave earlier typing alone" {
 const one_field_of_each_kind: List<Text> = [
   "Survey title", "Total responses", "Name of group 2", "Target for Union members",
   "Frequency of Union members", "Name of block 1", "Questions in Top issues", "Screening",
+  "Budget", "Least target for Union members",
 ]
 
-// "x" and "" are refused by a field for numbers, so there they change only what the field shows.
+// "x" and "" are refused by most fields for numbers, and then change only what the field shows.
 test "in any field, the keys go back through its typing and then the steps before it" {
   set_time_limit(120s)
-  field = one_field_of_each_kind[each(0..8)]
+  field = one_field_of_each_kind[each(0..10)]
   tab = open_tab("/")
+
+  // Clearing a field that's already blank isn't typing, so the optional ones start with an entry.
+  if tab.value(field) == "" { enter(tab, field, "50") }
   original = tab.value(field)
   for typed in ["7", "x", ""] {
     tab.click("Remove Family farmers")

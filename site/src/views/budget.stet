@@ -1,0 +1,58 @@
+// What the analyst can spend, and the least that she'd accept for it.
+import ../current
+import ../study { Group }
+import ./number_fields { BudgetField, LeastTargetField }
+
+pub view BudgetPanel() {
+  live has_budget = current.study.budget is not none
+  live has_least_target = current.study.groups.any(group => group.least_target is not none)
+
+  // Whatever is blank stays off the paper.
+  <section id="budget" class="panel" class.screen-only={not @has_budget and not @has_least_target}>
+    <hgroup>
+      <h2>"What you can spend"</h2>
+      <p class="screen-only">"Enter a budget to see what’s left, or which targets it would buy."</p>
+    </hgroup>
+    <div class="amount" class.screen-only={not @has_budget}>
+      <label>
+        "Budget"
+        <BudgetField
+          label="Budget"
+          number={current.study.budget}
+          on.entry={current.type_in(:budget(value))}
+        />
+      </label>
+    </div>
+    if not current.study.groups.is_empty() {
+      <div class.screen-only={not @has_least_target}>
+        <h3 class="eyebrow">"Least targets"</h3>
+        <small class="muted">
+          "The fewest responses that you’d accept. No fit, suggestion or slider goes below them."
+        </small>
+        <div class="least-targets">
+          for group in current.study.groups { <LeastTarget group={group}/> }
+        </div>
+      </div>
+    }
+  </section>
+}
+
+view LeastTarget(group: Group) {
+  <label class="tone-{group.id}" class.screen-only={group.least_target is none}>
+    <span class="who">
+      <span><span class="swatch"></span>{group.label()}</span>
+      <small>
+        if group.least_target is some(least) and least >= group.target {
+          "Held at {group.target.with_commas()}"
+        } else {
+          "Target: {group.target.with_commas()}"
+        }
+      </small>
+    </span>
+    <LeastTargetField
+      label="Least target for {group.label()}"
+      number={group.least_target}
+      on.entry={current.type_in(:group(group.id, :least_target(value)))}
+    />
+  </label>
+}

@@ -1,0 +1,70 @@
+import codec
+import test_tabs { css, open_tab }
+import ../helpers { enter, text, total }
+
+with test_tabs
+
+const least_farmers = "Least target for Family farmers"
+
+test "a budget and a least target change no total, outlast a reload, and can be cleared" {
+  tab = open_tab("/")
+  expect tab.value("Budget") == "" and tab.value(least_farmers) == ""
+  enter(tab, "Budget", "$4500")
+  enter(tab, least_farmers, "1500")
+  tab.reload()
+  expect tab.value("Budget") == "4,500.00" and tab.value(least_farmers) == "1,500"
+  expect total(tab) == "$8,368.00" and tab.value("Target for Family farmers") == "120"
+  expect text(tab, "#budget .who small") == "Target: 200 | Target: 180 | Held at 120 | Target: 100"
+
+  enter(tab, "Budget", "")
+  enter(tab, least_farmers, " ")
+  expect tab.value("Budget") == "" and tab.value(least_farmers) == "" and text(tab, ".toast") == ""
+  tab.click("Undo")
+  expect tab.value("Budget") == "" and tab.value(least_farmers) == "1,500"
+  tab.click("Undo")
+  expect tab.value("Budget") == "4,500.00"
+}
+
+test "a bad budget or least target is refused, and leaves none of itself behind" {
+  (field, start, bad, shown) = each(
+    ("Budget", "20000000", "200000000", "$20,000,000.00"),
+    (least_farmers, "20000", "200000", "20,000"),
+  )
+  tab = open_tab("/")
+  tab.type(field, start)
+  tab.type(field, bad)
+  expect text(tab, ".hint").ends_with("or leave it blank.")
+  tab.press("tab")
+  expect tab.value(field) == "" and tab.is_disabled("Undo")
+  expect tab.has_text(css(".toast"), "{field} is still blank.")
+
+  enter(tab, field, start)
+  enter(tab, field, "0")
+  expect tab.value(field) == shown.replace("$", "")
+  expect text(tab, ".toast").contains("{field} is still {shown}.")
+}
+
+test "a least target stays with its own group, and doesn't stop a lower target being typed" {
+  tab = open_tab("/")
+  tab.click("Remove First-time voters")
+  enter(tab, least_farmers, "100")
+  enter(tab, "Target for Family farmers", "90")
+  expect text(tab, "#budget .who small") == "Target: 180 | Held at 90 | Target: 100"
+  expect tab.value("Target for Family farmers") == "90" and tab.value(least_farmers) == "100"
+}
+
+test "a quote that was saved or linked before there were budgets opens with both blank" {
+  older = `{"title":"","responses":1000,"groups":[{"id":0,"name":"A","target":100,`
+    + `"frequency":1.00}],"blocks":[],"rates":{"screening":0.40,"hourly_reward":18.00,`
+    + `"minimum_reward":1.00,"setup":12.00}}`
+  tab = open_tab("/")
+  if each(true, false) {
+    tab.store(:unsent, "study", older)
+    tab.reload()
+  } else {
+    tab.visit("/#study={codec.base64_url(older)}")
+  }
+
+  expect total(tab) == "$5,000.00"
+  expect tab.value("Budget") == "" and tab.value("Least target for A") == ""
+}
