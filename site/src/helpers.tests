@@ -1,6 +1,6 @@
 import test_tabs { BrowserTab, css, open_tab }
 import ./saving
-import ./study { Block, Group, Study }
+import ./study { Block, Group, Groups, Headcount, Study }
 
 // Everyone is paid $1.20 for "Core", and the women $3.00 more for "Health".
 pub const womens_survey = Study {
@@ -10,6 +10,11 @@ pub const womens_survey = Study {
     Block { id: 0, name: "Core", questions: 16, kind: :rating },
     Block { id: 1, name: "Health", questions: 10, kind: :written, audience: :only([:group(0)]) },
   ],
+}
+
+// A survey with a blank one's rates, in which everyone is paid $1.20 for one block.
+pub fn plain_survey(responses: Headcount, take groups: Groups) -> Study {
+  Study { responses, groups, blocks: [Block { id: 0, name: "Core", questions: 16, kind: :rating }] }
 }
 
 // All the text of the elements that match, or "" if there are none.

@@ -6,7 +6,7 @@ import ./study {
 }
 
 pub type Findable = Frequency where it > 0
-pub data GroupDraft { target: Headcount, frequency: Findable }
+pub data GroupDraft { target: Headcount, frequency: Findable, least_target: Headcount? }
 
 // Bit i of `picked` is for the group in place i, and the next bit is for the general sample.
 pub data BlockDraft { questions: QuestionCount, kind: QuestionKind, picked: u16? }
@@ -31,6 +31,7 @@ pub fn Draft.study(self) -> Study {
       name: "Group in place {i}",
       target: min(group.target, study.max_responses / @groups.size),
       frequency: group.frequency,
+      least_target: group.least_target,
     })
   }
 
@@ -65,6 +66,10 @@ table seconds_for(kind: QuestionKind) -> Int {
 
 pub fn search(group: Group) -> Int {
   (group.target * 10_000 + group.frequency.units - 1) / group.frequency.units
+}
+
+pub fn is_too_low(group: Group, target: Int) -> Bool {
+  target < group.target and target < (group.least_target else 1)
 }
 
 pub fn pool(study: Study) -> Int { max(study.responses, study.groups.map(search).max() else 0) }

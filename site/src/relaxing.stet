@@ -1,12 +1,12 @@
 // What would be saved by asking less of the bottleneck.
 import ./quote { Quote }
 import ./screening { People, fills_group }
-import ./study { Group, Headcount, Study, Usd, is_sound }
+import ./study { Group, Headcount, Study, Usd, is_cut_too_far, is_sound }
 
 // Relaxing the bottleneck can bring the pool down to `floor`, and no lower. `suggested` is the
 // highest target that gets it there.
 pub data Lever { group: Group, floor: People, suggested: Headcount }
-  where group.frequency > 0 and suggested < group.target
+  where group.frequency > 0 and group.lowest_target() <= suggested < group.target
 
 pub data WhatIf { study: Study, quote: Quote, saving: Usd }
 
@@ -15,11 +15,11 @@ spec fn is_most_found(target: Int, people: Int, group: Group) -> Bool {
   target * 10_000 <= people * group.frequency.units < (target + 1) * 10_000
 }
 
-// Whether this many strangers would do, if each bottleneck were asked for just one response.
+// Whether this many strangers would do, if each bottleneck were down to its lowest target.
 spec fn could_do_with(people: Int, study: Study) -> Bool {
   people >= study.responses and every group in study.groups {
     if screening.bottlenecks(study).has(group) {
-      people * group.frequency.units >= 10_000
+      people * group.frequency.units >= group.lowest_target() * 10_000
     } else {
       fills_group(people, group)
     }
@@ -32,20 +32,21 @@ spec fn differ_only_in_targets(a: Study, b: Study) -> Bool {
     and every i, group in a.groups { b.groups[i] == Group { ..group, target: b.groups[i].target } }
 }
 
-// The largest target that this many strangers would fill, up to the group's own and at least 1.
+// The largest target that this many strangers would fill, from the group's lowest up to its own.
 fn target_within(people: People, group: Group) -> Headcount {
-  claim result <= group.target
-  claim result == 1 or screening.fills_group(people, Group { ..group, target: result })
+  claim group.lowest_target() <= result <= group.target
+  claim result == group.lowest_target()
+    or screening.fills_group(people, Group { ..group, target: result })
   claim result == group.target or people * group.frequency.units < (result + 1) * 10_000
 
-  (people * group.frequency.units / screening.everybody).clamp(1, group.target)
+  (people * group.frequency.units / screening.everybody).clamp(group.lowest_target(), group.target)
 }
 
-// The study with just one response from each of its bottlenecks.
+// The study with each of its bottlenecks down to its lowest target.
 fn fully_relaxed(study: Study) -> Study {
   bottlenecks = screening.bottlenecks(study)
   groups = study.groups.map(group => if bottlenecks.has(group) {
-    Group { ..group, target: 1 }
+    Group { ..group, target: group.lowest_target() }
   } else {
     group
   })
@@ -53,8 +54,15 @@ fn fully_relaxed(study: Study) -> Study {
   Study { ..study, groups }
 }
 
-// Returns none if no lower target would shrink the pool. Of several bottlenecks, it takes the one
-// with the largest target, which moves the pool in the finest steps.
+// The bottlenecks that a least target holds where they are. Any one of them leaves no lever.
+pub fn held_bottlenecks(study: Study) -> List<Group> {
+  claim result.is_empty() or lever(study) is none
+
+  screening.bottlenecks(study).filter(group => group.is_held())
+}
+
+// Returns none if no target that the analyst would accept shrinks the pool. Of several bottlenecks,
+// it takes the one with the largest target, which moves the pool in the finest steps.
 pub fn lever(study: Study) -> Lever? {
   claim never panics
   claim if result is some(found) { screening.bottlenecks(study).has(found.group) }
@@ -68,7 +76,7 @@ pub fn lever(study: Study) -> Lever? {
   }
 
   bottlenecks = screening.bottlenecks(study)
-  if bottlenecks.any(group => group.target == 1) { return none }
+  if bottlenecks.any(group => group.target == group.lowest_target()) { return none }
   group = try bottlenecks.max_by(group => group.target)
   floor = try screening.pool(fully_relaxed(study))
   Lever { group, floor, suggested: target_within(floor, group) }
@@ -79,8 +87,13 @@ spec fn is_lever_of(study: Study, found: Lever) -> Bool { lever(study) == found 
 // Gives the lever's group a lower target. Any group that ties with it comes down too, and no
 // further than helps, since the pool would otherwise stay as it is.
 pub fn relax(study: Study, lever: Lever, target: Headcount) -> Study {
-  // The page offers only the study's own lever, and targets up to the present one.
-  spec is_offered = is_sound(study) and is_lever_of(study, lever) and target <= lever.group.target
+  // The page offers only the study's own lever, and targets from the lowest to the present one.
+  spec is_offered = is_sound(study)
+    and is_lever_of(study, lever)
+    and lever.group.lowest_target() <= target <= lever.group.target
+
+  // Whatever is asked for, no group is lowered to below its least target.
+  claim every i, group in study.groups { not is_cut_too_far(group, result.groups[i].target) }
 
   // Only the bottlenecks' targets change, and none of them goes up.
   claim result == Study { ..study, groups: result.groups }
@@ -183,10 +196,12 @@ pub proof fn the_suggestion_gives_up_no_more_than_it_must(
   }
 }
 
-// The analyst never misses a smaller pool that she could have had by typing targets herself. With a
-// lever, no targets for the bottlenecks beat its floor. Without one, no targets at all help.
+// The analyst never misses a smaller pool that she could have had by typing targets that she'd
+// accept. With a lever, no targets for the bottlenecks beat its floor. Without one, none at all
+// help.
 pub proof fn no_other_targets_do_better(study: Study, other: Study) {
   require differ_only_in_targets(study, other)
+  require every i, group in study.groups { not is_cut_too_far(group, other.groups[i].target) }
 
   spec changes_only_bottlenecks = every i, group in study.groups {
     other.groups[i] == group or screening.bottlenecks(study).has(group)
@@ -203,16 +218,17 @@ pub proof fn no_other_targets_do_better(study: Study, other: Study) {
 
 // Enough targets to draw the price from, in order. They include both ends, and the bend.
 pub fn Lever.sample_targets(self) -> List<Headcount> {
-  claim result.has(1) and result.has(@suggested) and result.has(@group.target)
-  claim every target in result { target <= @group.target }
+  claim result.has(@group.lowest_target()) and result.has(@suggested) and result.has(@group.target)
+  claim every target in result { @group.lowest_target() <= target <= @group.target }
   claim every i in 1..result.size { result[i - 1] <= result[i] }
 
+  lowest = Int(@group.lowest_target())
   steps = min(32, @group.target)
-  var targets = Set.of([1, Int(@suggested), min(@suggested + 1, @group.target)])
+  var targets = Set.of([lowest, Int(@suggested), min(@suggested + 1, @group.target)])
   for step in 1..=steps {
-    invariant every target in targets { target <= @group.target }
+    invariant every target in targets { lowest <= target <= @group.target }
 
-    targets.add(@group.target * step / steps)
+    targets.add(max(lowest, @group.target * step / steps))
   }
 
   targets.keys().sorted().filter_map(target => Headcount.of(target))

@@ -75,7 +75,11 @@ fn check_lever(study: Study) -> Outcome {
   now = counted_pool(study)
   slowest = study.groups.filter(group => now > study.responses and is_short(group, now - 1))
   var least = copy study
-  for group in slowest { least.groups[group.id].target = 1 }
+  for group in slowest {
+    edit lowered = least.groups[group.id]
+    while not model.is_too_low(group, lowered.target - 1) { lowered.target -= 1 }
+  }
+
   smallest = counted_pool(least)
   if smallest == now {
     expect lever(study) is none
@@ -90,6 +94,12 @@ fn check_lever(study: Study) -> Outcome {
   expect best.study.groups[found.group.id].target == found.suggested
   expect found.suggested < found.group.target
   expect best.quote.screened < tried(study, found.suggested + 1).quote.screened
+
+  // No target that's asked for, even one that the slider doesn't offer, cuts a group too far.
+  for target in 1..=found.group.target {
+    relaxed = relax(study, found, target)
+    expect study.groups.all(group => not model.is_too_low(group, relaxed.groups[group.id].target))
+  }
 
   // With no blocks, everyone has the same reward, so only screening is saved.
   expect best.saving == study.rates.screening * (now - smallest)
@@ -113,6 +123,22 @@ test "the suggestion reaches the smallest pool, and one response more wouldn't" 
   _ = check_lever(study_of(100, [a, b, c].map(((target, units)) => (Int(target), units * 25))))
 }
 
+test "the same holds with least targets, whether they're below, at or above the targets" {
+  var seen = Set<Outcome>()
+  for a in 1..=5 {
+    for b in 1..=9 {
+      for rival in [3, 4] {
+        var study = study_of(20, [(4, 500), (8, 1000), (rival, 600)])
+        (study.groups[0].least_target, study.groups[1].least_target) = (a, b)
+        seen.add(check_lever(study))
+        expect held_bottlenecks(study).size == [a >= 4, b >= 8].count(is_held => is_held)
+      }
+    }
+  }
+
+  expect seen == Set.of([Outcome.cannot_shrink, :several_relaxed])
+}
+
 test "every small pair of groups is relaxed as far as helps, or rightly left alone" {
   var groups = List<(Int, Int)>()
   for target in 1..=4 {
@@ -132,7 +158,7 @@ test "every point on the chart has the saving that a plain model gives" (draft: 
   now = model.pool(study)
   slowest = study.groups.filter(group => model.search(group) == now)
   found = lever(study) else {
-    expect now == study.responses or slowest.any(group => group.target == 1)
+    expect now == study.responses or slowest.any(group => model.is_too_low(group, group.target - 1))
     return
   }
 

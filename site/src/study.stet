@@ -102,6 +102,11 @@ pub spec fn is_sound(study: Study) -> Bool {
   has_distinct_groups(study) and has_distinct_blocks and audiences_exist
 }
 
+// Whether going to `target` would lower the group to below the least that the analyst would accept.
+pub spec fn is_cut_too_far(group: Group, target: Int) -> Bool {
+  target < group.target and target < (group.least_target else 1)
+}
+
 // How many of the responses are set aside for groups.
 pub fn Study.reserved(self) -> Int { @groups.sum(group => group.target) }
 
@@ -114,6 +119,19 @@ pub fn Group.label(self) -> Text {
 
   if @name.is_blank() { "Group {@id + 1}" } else { @name.trim() }
 }
+
+// How far the page may lower the group's target. A least target never raises it.
+pub fn Group.lowest_target(self) -> Headcount {
+  claim result == match @least_target {
+    none => 1
+    some(least) => if least >= @target { @target } else { least }
+  }
+
+  min(@least_target else 1, @target)
+}
+
+// Whether the analyst has set a least target that keeps the group where it is.
+pub fn Group.is_held(self) -> Bool { @least_target is some(least) and least >= @target }
 
 pub fn Block.label(self) -> Text {
   if @name.is_blank() { "Block {@id + 1}" } else { @name.trim() }

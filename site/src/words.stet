@@ -49,6 +49,13 @@ pub fn lowered_targets(before: Study, after: Study) -> Text {
   listed(parts)
 }
 
+// Why there's no suggestion or slider, when least targets hold these bottlenecks.
+pub fn held(groups: [Group]) -> Text {
+  holds = if groups.size == 1 { "A least target holds" } else { "Least targets hold" }
+  "{holds} {listed(groups.map(group => "{group.label()} at {group.target.with_commas()}"))}, "
+    + "so the pool can’t shrink, and there’s no lower target to suggest or try."
+}
+
 // What a notice says, after its group's name.
 pub fn notice(notice: Notice) -> Text {
   expected = notice.expected.with_commas()

@@ -5,6 +5,8 @@ import ../study { Headcount }
 import ../words
 
 pub view Bottleneck() {
+  live held = relaxing.held_bottlenecks(current.study)
+
   if current.bottlenecks.first() is some(first) {
     <div id="bottleneck" class="callout tone-{first.id}">
       <span class="eyebrow">
@@ -13,6 +15,9 @@ pub view Bottleneck() {
       <h3>{words.names(current.bottlenecks)}</h3>
       if current.lever is some(lever) and current.suggestion is some(suggestion) {
         <Suggestion target={lever.suggested} suggestion={suggestion}/>
+      } else if not @held.is_empty() {
+        <p>{words.held(@held)}</p>
+        <a class="screen-only" href="#budget">"Change the least targets"</a>
       } else {
         <p>
           "It takes this many people to find even one, so no lower target would shrink the pool."

@@ -42,7 +42,7 @@ view LeastTarget(group: Group) {
     <span class="who">
       <span><span class="swatch"></span>{group.label()}</span>
       <small>
-        if group.least_target is some(least) and least >= group.target {
+        if group.is_held() {
           "Held at {group.target.with_commas()}"
         } else {
           "Target: {group.target.with_commas()}"

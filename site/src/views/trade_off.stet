@@ -1,4 +1,4 @@
-// Lets the analyst try any lower target for the bottleneck, before she changes the quote.
+// Lets the analyst try a lower target for the bottleneck, before she changes the quote.
 import ../chance
 import ../current
 import ../quote { Quote }
@@ -20,7 +20,7 @@ pub view TradeOff() {
         </p>
       </hgroup>
       <Explorer
-        key="{lever.group.id} {lever.group.target} {lever.suggested}"
+        key="{lever.group.id} {lever.group.lowest_target()} {lever.group.target} {lever.suggested}"
         lever={lever}
         priced={priced}
       />
@@ -39,12 +39,15 @@ view Explorer(lever: Lever, priced: Quote) {
         <input
           type="range"
           aria-label="Target to try"
-          min="1"
+          min={lever.group.lowest_target()}
           max={lever.group.target}
           value={edit @target}
         />
         <div class="axis">
-          <span>"1"</span>
+          <span>
+            "{lever.group.lowest_target().with_commas()}"
+            if lever.group.least_target is not none { " at least" }
+          </span>
           <b>"Trying a target of {@target.with_commas()}"</b>
           <span>"{lever.group.target.with_commas()} now"</span>
         </div>

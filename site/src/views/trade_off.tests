@@ -1,5 +1,6 @@
 import test_tabs { css, open_tab }
-import ../helpers { enter, text, total }
+import ../helpers { enter, open_study, plain_survey, text, total }
+import ../study { Group }
 
 with test_tabs
 
@@ -72,4 +73,56 @@ test "the chart sets screening apart from the rest, and its caption gives the be
   // Rewards and setup come to $1,825.20 at a target of 1, and $1,968.00 at 120.
   expect points.starts_with("0,100 0.0,82.6 ") and points.ends_with(" 100.0,81.2 100,100")
   expect text(tab, "#trade-off hgroup p").ends_with("Family farmers is down to 60.")
+}
+
+test "the suggestion, the slider and the curve stop at a least target" {
+  tab = open_tab("/")
+  enter(tab, "Least target for Family farmers", "80")
+  expect text(tab, "#bottleneck p")
+    == "Relaxing Family farmers from 120 to 80 would cut the pool to 10,667 and save $2,181.20."
+  expect tab.attribute("Target to try", "min") == "80" and tab.value("Target to try") == "80"
+  expect text(tab, ".axis span") == "80 at least | 120 now"
+
+  // That's $6,186.80, at the left edge.
+  expect (tab.attribute(css(".curve polyline"), "points") else "").starts_with("0.0,40.9 ")
+  tab.click("Use this target")
+  expect total(tab) == "$6,186.80" and text(tab, "#trade-off") == ""
+}
+
+test "a slider that was below a new least target starts over, though the suggestion is the same" {
+  tab = open_tab("/")
+  tab.type("Target to try", "25")
+  enter(tab, "Least target for Family farmers", "40")
+  expect tab.attribute("Target to try", "min") == "40" and tab.value("Target to try") == "60"
+  expect text(tab, "#lowered") == "Family farmers from 120 to 60"
+}
+
+test "a least target that holds the bottleneck leaves no suggestion or slider, and says so" {
+  tab = open_tab("/")
+  enter(tab, "Least target for Family farmers", each("150", "120"))
+  expect total(tab) == "$8,368.00" and tab.value("Target for Family farmers") == "120"
+  expect not tab.is_visible("Relax the bottleneck") and text(tab, "#trade-off") == ""
+  expect text(tab, "#bottleneck p")
+    == "A least target holds Family farmers at 120, so the pool "
+      + "can’t shrink, and there’s no lower target to suggest or try."
+}
+
+test "groups that tie each keep their own least target, wherever the slider is" {
+  tab = open_study(plain_survey(1000, [
+    Group { id: 0, name: "A", target: 100, frequency: 1, least_target: 70 },
+    Group { id: 1, name: "B", target: 200, frequency: 2, least_target: 100 },
+  ]))
+  expect total(tab) == "$5,392.00" and tab.attribute("Target to try", "min") == "100"
+  expect text(tab, "#bottleneck p")
+    == "Relaxing A from 100 to 70 and B from 200 to 140 would cut "
+      + "the pool to 7,000 and save $1,200.00."
+  for (b, a) in [(199, 99), (142, 71), (139, 70), (100, 70)] {
+    tab.type("Target to try", "{b}")
+    expect text(tab, "#lowered") == "A from 100 to {a} and B from 200 to {b}"
+  }
+
+  enter(tab, "Least target for A", "100")
+  expect text(tab, "#bottleneck p").starts_with("A least target holds A at 100, so")
+  enter(tab, "Least target for B", "300")
+  expect text(tab, "#bottleneck p").starts_with("Least targets hold A at 100 and B at 200, so")
 }
