@@ -1,6 +1,8 @@
 // The study that's open, and what follows from it.
 import storage
 import extra/undo { History }
+import ./balance
+import ./chance
 import ./changes { Change }
 import ./examples
 import ./quote
@@ -37,6 +39,12 @@ pub live is_typing = @before_typing is not none
 pub live can_undo = @has_typed or @history.can_undo()
 pub live can_redo = not @has_typed and @history.can_redo()
 pub live priced = quote.price(@study)
+pub live standing = balance.of(@study)
+
+// How many more people to be ready to screen.
+pub live reserve =
+  if @priced is some(priced) { chance.reserve(@study.groups, priced.screened) } else { 0 }
+
 pub live bottlenecks = if @priced is none { [] } else { screening.bottlenecks(@study) }
 pub live lever = if @priced is none { none } else { relaxing.lever(@study) }
 

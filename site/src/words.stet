@@ -1,4 +1,5 @@
 // How figures and lists are written on the page.
+import ./balance { Balance }
 import ./notices { Notice }
 import ./study { Frequency, Group, Study, Usd }
 
@@ -54,6 +55,21 @@ pub fn held(groups: [Group]) -> Text {
   holds = if groups.size == 1 { "A least target holds" } else { "Least targets hold" }
   "{holds} {listed(groups.map(group => "{group.label()} at {group.target.with_commas()}"))}, "
     + "so the pool can’t shrink, and there’s no lower target to suggest or try."
+}
+
+// Such as "$632.00 left", and then the rest of what's said about it.
+pub fn standing(balance: Balance, reserve: Usd) -> (Text, Text) {
+  (amount, budget) = (money(balance.left.abs()), money(balance.budget))
+  if balance.is_over() { return ("{amount} over", "the budget of {budget}.") }
+  cover = if balance.left < reserve {
+    " That wouldn’t cover the reserve of {money(reserve)}."
+  } else if reserve > 0 {
+    " That covers the reserve."
+  } else {
+    ""
+  }
+
+  ("{amount} left", "of the budget of {budget}.{cover}")
 }
 
 // What a notice says, after its group's name.

@@ -1,6 +1,7 @@
 // What the analyst can spend, and the least that she'd accept for it.
 import ../current
 import ../study { Group }
+import ../words
 import ./number_fields { BudgetField, LeastTargetField }
 
 pub view BudgetPanel() {
@@ -22,6 +23,7 @@ pub view BudgetPanel() {
           on.entry={current.type_in(:budget(value))}
         />
       </label>
+      <Standing/>
     </div>
     if not current.study.groups.is_empty() {
       <div class.screen-only={not @has_least_target}>
@@ -35,6 +37,19 @@ pub view BudgetPanel() {
       </div>
     }
   </section>
+}
+
+// What's left or over. It's beside the budget's field, and also below the total.
+pub view Standing() {
+  if current.standing is some(balance) {
+    (amount, rest) = words.standing(balance, current.study.rates.screening * current.reserve)
+    <p class="standing">
+      <b class={if balance.is_over() { "danger" } else { "success" }}>
+        {amount}
+      </b>
+      " {rest}"
+    </p>
+  }
 }
 
 view LeastTarget(group: Group) {

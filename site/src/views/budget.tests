@@ -68,3 +68,28 @@ test "a quote that was saved or linked before there were budgets opens with both
   expect total(tab) == "$5,000.00"
   expect tab.value("Budget") == "" and tab.value("Least target for A") == ""
 }
+
+test "the quote says what's left or over, and whether what's left covers the reserve" {
+  tab = open_tab("/")
+  expect text(tab, ".standing") == ""
+  short = "That wouldn’t cover the reserve of $986.80."
+  for (budget, said) in [
+    ("9,354.80", "$986.80 left of the budget of $9,354.80. That covers the reserve."),
+    ("9,354.79", "$986.79 left of the budget of $9,354.79. {short}"),
+    ("9,000", "$632.00 left of the budget of $9,000.00. {short}"),
+    ("8,368", "$0.00 left of the budget of $8,368.00. {short}"),
+    ("8,367.99", "$0.01 over the budget of $8,367.99."),
+  ] {
+    tab.type("Budget", budget)
+    expect text(tab, "#quote .standing") == said and text(tab, "#budget .standing") == said
+  }
+}
+
+test "a quote with no reserve says nothing of one, and one with no price has nothing left or over" {
+  tab = open_tab("/")
+  enter(tab, "Budget", "32,768")
+  enter(tab, "Total responses", "20,000")
+  expect text(tab, "#quote .standing") == "$0.00 left of the budget of $32,768.00."
+  enter(tab, "Frequency of Family farmers", "0")
+  expect text(tab, ".standing") == "" and tab.value("Budget") == "32,768.00"
+}

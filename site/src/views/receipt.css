@@ -18,5 +18,6 @@ header :global(.title-field) { margin-inline-end: -0.5rem; text-align: end }
 }
 
 .total div { flex: 1 1 7rem }
+.total a { margin-inline-start: 0.5rem; font-size: 0.8rem; white-space: nowrap }
 .total small { display: block; color: var(--muted-foreground) }
 .total output { font: 600 2.1rem/1.1 var(--font-heading); overflow-wrap: anywhere }

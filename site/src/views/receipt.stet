@@ -6,6 +6,7 @@ import ../line_items
 import ../quote { Quote }
 import ../words
 import ./bottleneck { Bottleneck }
+import ./budget { Standing }
 import ./name_field { NameField }
 import ./notice_list { NoticeList }
 import ./obstacles { Obstacles }
@@ -26,8 +27,9 @@ pub view Receipt() {
     if current.priced is some(priced) {
       <Lines/>
       <Total priced={priced}/>
+      <Standing/>
       <Bottleneck/>
-      <Reserve pool={priced.screened}/>
+      <Reserve/>
       <NoticeList/>
     } else {
       <Obstacles/>
@@ -65,6 +67,9 @@ view Total(priced: Quote) {
   <div class="total">
     <div>
       <b>"Total"</b>
+      <a class="screen-only" href="#budget">
+        if current.study.budget is none { "Set a budget" } else { "Change the budget" }
+      </a>
       <small id="average">
         "{@responses.with_noun("response")}, about {words.money(@average)} each"
       </small>
@@ -73,8 +78,8 @@ view Total(priced: Quote) {
   </div>
 }
 
-view Reserve(pool: Int) {
-  live extra = chance.reserve(current.study.groups, pool)
+view Reserve() {
+  live extra = current.reserve
 
   if @extra > 0 {
     <small id="reserve" class="muted">
