@@ -1,6 +1,6 @@
 import test_tabs { BrowserTab, css, open_tab }
 import ./saving
-import ./study { Block, Group, Groups, Headcount, Study }
+import ./study { Block, Group, Groups, Headcount, Percent, Study }
 
 // Everyone is paid $1.20 for "Core", and the women $3.00 more for "Health".
 pub const womens_survey = Study {
@@ -15,6 +15,23 @@ pub const womens_survey = Study {
 // A survey with a blank one's rates, in which everyone is paid $1.20 for one block.
 pub fn plain_survey(responses: Headcount, take groups: Groups) -> Study {
   Study { responses, groups, blocks: [Block { id: 0, name: "Core", questions: 16, kind: :rating }] }
+}
+
+// The general sample has the longer interview, so its smallest plans aren't its cheapest.
+pub fn renters_survey() -> Study {
+  var made = plain_survey(1000, [
+    Group { id: 0, name: "Renters", target: 600, frequency: 20 },
+    Group { id: 1, name: "Veterans", target: 40, frequency: 1 },
+  ])
+  made.blocks.push(Block { id: 1, name: "More", questions: 10, kind: :written, audience: :only([:general]) })
+  made
+}
+
+// Twelve groups of 8,000, at 0.01% to 0.12%.
+pub fn twelve_rare_groups() -> Study {
+  plain_survey(100_000, List.filled_by(12, id => Group {
+    id, name: "Zone {id + 1}", target: 8000, frequency: Percent.units(id + 1),
+  }))
 }
 
 // All the text of the elements that match, or "" if there are none.

@@ -116,3 +116,25 @@ pub fn notices(study: Study) -> List<(Group, Int)> {
 
   found
 }
+
+// The plan for this many people, or none if it isn't allowed.
+pub fn plan(study: Study, people: Int) -> Study? {
+  var made = copy study
+  for edit group in made.groups {
+    target = min(people * group.frequency.units / 10_000, group.target)
+    if is_too_low(group, target) { return none }
+    group.target = target
+  }
+
+  made
+}
+
+// Every allowed plan's N and total in cents, from the largest N down.
+pub fn plan_totals(study: Study) -> List<(Int, Int)> {
+  var found = List<(Int, Int)>()
+  for people in reverse study.responses..=pool(study) {
+    if plan(study, people) is some(allowed) { found.push((people, total_cents(allowed))) }
+  }
+
+  found
+}

@@ -1,10 +1,10 @@
 // A group's members count as the general sample once its target is full. A notice says when more of
 // them are expected, and would get another interview than the one that they're priced for.
 import ./changes { Change }
-import ./interview { Reward, sees }
-import ./quote
+import ./interview { sees }
+import ./quote { reward_of, rewards_by_group }
 import ./screening
-import ./study { Group, Headcount, Segment, Study, Usd, is_sound }
+import ./study { Group, Headcount, Study, Usd, is_sound }
 
 // Raising the group's target to `expected` would add `cost` to the total, or save if it's negative.
 pub data Notice { group: Group, expected: Headcount, cost: Usd }
@@ -31,10 +31,6 @@ fn needs_notice(study: Study, group: Group) -> Bool {
 
   expected_number(study, group) > group.target
     and study.blocks.any(block => sees(:group(group.id), block) != sees(:general, block))
-}
-
-fn reward_of(study: Study, segment: Segment) -> Reward {
-  interview.reward(interview.length(segment, study.blocks), study.rates)
 }
 
 pub fn of(study: Study) -> List<Notice> {
@@ -89,14 +85,6 @@ pub proof fn the_button_does_what_the_notice_said(study: Study, notice: Notice) 
   prove reward_of(after, :general) * after.unreserved()
     == reward_of(study, :general) * study.unreserved() - reward_of(study, :general) * moved
   prove screening.pool(after) == screening.pool(study)
-}
-
-proof fn rewards_by_group(study: Study) {
-  claim if study.unreserved() >= 0 {
-    quote.reward_lines(study).sum(line => line.reward * line.respondents)
-      == study.groups.sum(group => reward_of(study, :group(group.id)) * group.target)
-        + reward_of(study, :general) * study.unreserved()
-  }
 }
 
 spec fn changed(study: Study, change: Change) -> Study {

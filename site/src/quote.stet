@@ -63,6 +63,18 @@ pub fn reward_lines(study: Study) -> List<RewardLine> {
   lines
 }
 
+pub fn reward_of(study: Study, segment: Segment) -> Reward {
+  interview.reward(interview.length(segment, study.blocks), study.rates)
+}
+
+pub proof fn rewards_by_group(study: Study) {
+  claim if study.unreserved() >= 0 {
+    reward_lines(study).sum(line => line.reward * line.respondents)
+      == study.groups.sum(group => reward_of(study, :group(group.id)) * group.target)
+        + reward_of(study, :general) * study.unreserved()
+  }
+}
+
 // Returns none if a group is impossible to fill, or the targets add up to more than the responses.
 pub fn price(study: Study) -> Quote? {
   spec has_impossible_group = any group in study.groups { group.frequency == 0 }

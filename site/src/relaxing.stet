@@ -26,14 +26,14 @@ spec fn could_do_with(people: Int, study: Study) -> Bool {
   }
 }
 
-spec fn differ_only_in_targets(a: Study, b: Study) -> Bool {
+pub spec fn differ_only_in_targets(a: Study, b: Study) -> Bool {
   b == Study { ..a, groups: b.groups }
     and b.groups.size == a.groups.size
     and every i, group in a.groups { b.groups[i] == Group { ..group, target: b.groups[i].target } }
 }
 
 // The largest target that this many strangers would fill, from the group's lowest up to its own.
-fn target_within(people: People, group: Group) -> Headcount {
+pub fn target_within(people: People, group: Group) -> Headcount {
   claim group.lowest_target() <= result <= group.target
   claim result == group.lowest_target()
     or screening.fills_group(people, Group { ..group, target: result })

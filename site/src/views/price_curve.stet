@@ -20,7 +20,10 @@ pub view PriceCurve(lever: Lever, target: Headcount, total: Usd) {
   live highest_cents = max(1, @samples.map(sample => sample.total.units).max() else 1)
 
   // Both are percentages of the chart, whose top has room for the marker's label.
-  fn x(at: Int) -> F64 { 100.0 * F64(at - @lowest) / F64(lever.group.target - @lowest) }
+  fn x(at: Int) -> F64 {
+    100.0 * F64(at - @lowest) / F64(lever.group.target - @lowest)
+  }
+
   fn y(price: Usd) -> F64 { 100.0 - 80.0 * F64(price.units) / F64(@highest_cents) }
   fn point(at: Int, price: Usd) -> Text { "{x(at).to_fixed(1)},{y(price).to_fixed(1)}" }
 

@@ -1,0 +1,142 @@
+// Which targets a budget buys, when the present ones cost too much.
+import ./balance
+import ./quote { Quote, reward_of }
+import ./relaxing { differ_only_in_targets, target_within }
+import ./screening { People }
+import ./study { Budget, Group, Headcount, Study, Usd, is_cut_too_far, is_sound }
+
+// The plan for this many people. Its own pool may be smaller.
+pub data Plan { people: People, study: Study, quote: Quote }
+
+pub type Outcome = fit(Plan) | no_fit(cheapest: Plan)
+
+// As many as this many people are expected to include, rounded down, up to the present target.
+spec fn planned_target(people: Int, group: Group) -> Int {
+  min(people * group.frequency.units / 10_000, group.target)
+}
+
+spec fn is_allowed(people: Int, study: Study) -> Bool {
+  screening.pool(study) is some(now)
+    and study.responses <= people <= now
+    and every group in study.groups { not is_cut_too_far(group, planned_target(people, group)) }
+}
+
+// The study with the targets of the plan for this many people.
+fn planned(people: People, study: Study) -> Study {
+  claim differ_only_in_targets(study, result)
+  claim if is_allowed(people, study) {
+    every i, group in study.groups { result.groups[i].target == planned_target(people, group) }
+  }
+
+  groups = study.groups.map(group => Group { ..group, target: target_within(people, group) })
+  Study { ..study, groups }
+}
+
+spec fn total_for(people: People, study: Study) -> Usd {
+  quote.price(planned(people, study))?.total else 0
+}
+
+// Returns none unless the study has a price, and that's over its budget.
+pub fn of(study: Study) -> Outcome? {
+  claim never panics
+  claim (result is not none) == (balance.of(study) is some(found) and found.is_over())
+
+  // Either plan is an allowed one, and is priced as any quote is.
+  claim if result is some(:fit(plan) | :no_fit(plan)) {
+    is_allowed(plan.people, study)
+      and plan.study == planned(plan.people, study)
+      and quote.price(plan.study) == plan.quote
+  }
+
+  // A fit is within the budget, and no allowed plan for more people is.
+  claim if result is some(:fit(plan)) and study.budget is some(budget) {
+    plan.quote.total <= budget and every more: People {
+      if is_allowed(more, study) and more > plan.people { total_for(more, study) > budget }
+    }
+  }
+
+  // With no fit, every allowed plan is over. None is cheaper, or as cheap and for more people.
+  claim if result is some(:no_fit(cheapest)) and study.budget is some(budget) {
+    cheapest.quote.total > budget and every other: People {
+      if is_allowed(other, study) {
+        total_for(other, study) >= cheapest.quote.total
+          and (other <= cheapest.people or total_for(other, study) > cheapest.quote.total)
+      }
+    }
+  }
+
+  // A fit takes nothing but responses from groups, and never more than the analyst would give up.
+  claim if result is some(:fit(plan)) {
+    differ_only_in_targets(study, plan.study) and every i, group in study.groups {
+      plan.study.groups[i].target <= group.target
+        and not is_cut_too_far(group, plan.study.groups[i].target)
+    }
+  }
+
+  claim if result is some(:fit(plan)) and is_sound(study) { is_sound(plan.study) }
+
+  (budget, now) = (try study.budget, try quote.price(study))
+  if now.total <= budget { return none }
+  people = search(study, now, budget)
+  lowered = planned(people, study)
+  priced = quote.price(lowered) else panic("lower targets never take a price away")
+  plan = Plan { people, study: lowered, quote: priced }
+  if priced.total <= budget { :fit(plan) } else { :no_fit(plan) }
+}
+
+// The plan's bottlenecks that their least targets keep from going lower. A blank one counts as 1.
+pub fn Plan.stuck_bottlenecks(self) -> List<Group> {
+  claim result
+    == screening.bottlenecks(@study).filter(group => is_cut_too_far(group, group.target - 1))
+
+  screening.bottlenecks(@study).filter(group => group.target == group.lowest_target())
+}
+
+// The search's numbers have ranges, which lets a browser work them out without big integers.
+type Units = Int where 1 <= it <= screening.everybody
+type ExtraCents = Int where -13_400_000 <= it <= 13_400_000
+type Cents = Int where -2_000_000_000_000_000 <= it <= 2_000_000_000_000_000
+
+// `extra` is how much more the group's reward is than the general sample's.
+data Term { target: Headcount, frequency: Units, extra: ExtraCents }
+
+fn term_of(study: Study, group: Group) -> Term {
+  extra = reward_of(study, :group(group.id)) - reward_of(study, :general)
+  Term { target: group.target, frequency: group.frequency.units, extra: extra.units }
+}
+
+// The pool of the plan for this many people, and what its groups add to the rewards.
+fn try_plan(people: People, responses: Headcount, terms: [Term]) -> (People, Cents) {
+  var pool: People = responses, extra: Cents = 0
+  for term in terms {
+    target = min(people * term.frequency / screening.everybody, term.target)
+    pool = max(pool, (target * screening.everybody).ceil_div(term.frequency))
+    extra += term.extra * target
+  }
+
+  (pool, extra)
+}
+
+// Returns how many people the fit is for, or else the cheapest plan. Fewer people can cost more, so
+// it has to try every plan. But a plan stays the same down to its own pool, and the next one gives
+// up a response, so there are never more of them than there are responses.
+fn search(study: Study, now: Quote, budget: Budget) -> People {
+  terms = study.groups.map(group => term_of(study, group))
+  fixed: Cents = (reward_of(study, :general) * study.responses + now.setup).units
+  fewest = fewest_people(study)
+  var people = now.screened, cheapest = now.screened, lowest: Cents = now.total.units
+  loop {
+    (pool, extra) = try_plan(people, study.responses, terms)
+    total: Cents = fixed + extra + study.rates.screening.units * pool
+    if total <= budget.units { return people }
+    if total < lowest { (cheapest, lowest) = (people, total) }
+    if pool <= fewest { return cheapest }
+    people = pool - 1
+  }
+}
+
+// The smallest allowed plan is for this many people.
+fn fewest_people(study: Study) -> People {
+  groups = study.groups.map(group => Group { ..group, target: group.lowest_target() })
+  screening.pool_for_the_possible(Study { ..study, groups })
+}
