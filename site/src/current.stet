@@ -5,6 +5,7 @@ import ./balance
 import ./chance
 import ./changes { Change }
 import ./examples
+import ./fitting
 import ./quote
 import ./relaxing
 import ./saving
@@ -40,10 +41,14 @@ pub live can_undo = @has_typed or @history.can_undo()
 pub live can_redo = not @has_typed and @history.can_redo()
 pub live priced = quote.price(@study)
 pub live standing = balance.of(@study)
+pub live budget_outcome = fitting.of(@study)
 
 // How many more people to be ready to screen.
-pub live reserve =
-  if @priced is some(priced) { chance.reserve(@study.groups, priced.screened) } else { 0 }
+pub live reserve = if @priced is some(priced) {
+  chance.reserve(@study.groups, priced.screened)
+} else {
+  0
+}
 
 pub live bottlenecks = if @priced is none { [] } else { screening.bottlenecks(@study) }
 pub live lever = if @priced is none { none } else { relaxing.lever(@study) }
@@ -75,6 +80,10 @@ pub fn change(change: Change) {
 
 pub fn relax(target: Headcount) {
   if @lever is some(lever) { set_as_step(relaxing.relax(@study, lever, target)) }
+}
+
+pub fn fit_to_budget() {
+  if @budget_outcome is some(:fit(plan)) { set_as_step(plan.study) }
 }
 
 // Whether the open study has work of the analyst's own, which `next` would take the place of.

@@ -1,4 +1,5 @@
 // Which targets a budget buys, when the present ones cost too much.
+import fields
 import ./balance
 import ./quote { Quote, reward_of }
 import ./relaxing { differ_only_in_targets, target_within }
@@ -9,6 +10,10 @@ import ./study { Budget, Group, Headcount, Study, Usd, is_cut_too_far, is_sound 
 pub data Plan { people: People, study: Study, quote: Quote }
 
 pub type Outcome = fit(Plan) | no_fit(cheapest: Plan)
+
+// A group that a plan lowers, and its new target.
+pub data Cut { group: Group, target: Headcount }
+pub Cut is fields.Fields
 
 // As many as this many people are expected to include, rounded down, up to the present target.
 spec fn planned_target(people: Int, group: Group) -> Int {
@@ -82,6 +87,17 @@ pub fn of(study: Study) -> Outcome? {
   priced = quote.price(lowered) else panic("lower targets never take a price away")
   plan = Plan { people, study: lowered, quote: priced }
   if priced.total <= budget { :fit(plan) } else { :no_fit(plan) }
+}
+
+// The groups whose targets the plan lowers from those in the study that it was made for.
+pub fn Plan.cuts(self, before: Study) -> List<Cut> {
+  var cuts = List<Cut>()
+  for i, group in before.groups {
+    target = @study.groups[i].target
+    if target < group.target { cuts.push(Cut { group, target }) }
+  }
+
+  cuts
 }
 
 // The plan's bottlenecks that their least targets keep from going lower. A blank one counts as 1.

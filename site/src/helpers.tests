@@ -23,14 +23,24 @@ pub fn renters_survey() -> Study {
     Group { id: 0, name: "Renters", target: 600, frequency: 20 },
     Group { id: 1, name: "Veterans", target: 40, frequency: 1 },
   ])
-  made.blocks.push(Block { id: 1, name: "More", questions: 10, kind: :written, audience: :only([:general]) })
+  made.blocks.push(Block {
+    id: 1,
+    name: "More",
+    questions: 10,
+    kind: :written,
+    audience: :only([:general]),
+  })
+
   made
 }
 
 // Twelve groups of 8,000, at 0.01% to 0.12%.
 pub fn twelve_rare_groups() -> Study {
   plain_survey(100_000, List.filled_by(12, id => Group {
-    id, name: "Zone {id + 1}", target: 8000, frequency: Percent.units(id + 1),
+    id,
+    name: "Zone {id + 1}",
+    target: 8000,
+    frequency: Percent.units(id + 1),
   }))
 }
 
@@ -46,3 +56,9 @@ pub fn enter(tab: BrowserTab, label: Str, typed: Str) {
 }
 
 pub fn open_study(study: Study) -> BrowserTab { open_tab("/#study={saving.to_link_code(study)}") }
+
+pub fn copied_link(tab: BrowserTab) -> Text {
+  link = tab.copied() else panic("a link was copied")
+  (_, fragment) = link.cut('#')
+  "/#{fragment else ""}"
+}

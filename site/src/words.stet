@@ -1,5 +1,7 @@
 // How figures and lists are written on the page.
 import ./balance { Balance }
+import ./chance
+import ./fitting { Plan }
 import ./notices { Notice }
 import ./study { Frequency, Group, Study, Usd }
 
@@ -27,6 +29,8 @@ pub fn length(seconds: Int) -> Text {
   }
 }
 
+pub fn margin(responses: Int) -> Text { "±{chance.margin_of_error(responses).to_fixed(1)}%" }
+
 pub fn saving(amount: Usd) -> Text {
   if amount < 0 { "cost {money(amount.abs())} more" } else { "save {money(amount)}" }
 }
@@ -50,11 +54,26 @@ pub fn lowered_targets(before: Study, after: Study) -> Text {
   listed(parts)
 }
 
+fn holding(groups: [Group]) -> Text {
+  holds = if groups.size == 1 { "A least target holds" } else { "Least targets hold" }
+  "{holds} {listed(groups.map(group => "{group.label()} at {group.target.with_commas()}"))}"
+}
+
 // Why there's no suggestion or slider, when least targets hold these bottlenecks.
 pub fn held(groups: [Group]) -> Text {
-  holds = if groups.size == 1 { "A least target holds" } else { "Least targets hold" }
-  "{holds} {listed(groups.map(group => "{group.label()} at {group.target.with_commas()}"))}, "
-    + "so the pool can’t shrink, and there’s no lower target to suggest or try."
+  "{holding(groups)}, so the pool can’t shrink, and there’s no lower target to suggest or try."
+}
+
+// Why there's no fit.
+pub fn no_fit(cheapest: Plan) -> Text {
+  stuck = cheapest.stuck_bottlenecks()
+  var said = "The lowest total of any allowed plan is {money(cheapest.quote.total)}."
+  if not stuck.is_empty() {
+    said += " {holding(stuck)}, so that plan’s pool can’t shrink."
+  }
+
+  if stuck.any(group => group.least_target is none) { said += " A blank least target counts as 1." }
+  said
 }
 
 // Such as "$632.00 left", and then the rest of what's said about it.

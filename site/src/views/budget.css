@@ -1,5 +1,5 @@
 .amount { display: flex; flex-wrap: wrap; align-items: end; gap: 0.5rem 1.25rem }
-.amount label { flex: 0 0 11rem; gap: 0.3rem; font-weight: 600 }
+.amount label { flex: 0 0 11rem; grid-template-columns: minmax(0, 1fr); gap: 0.3rem; font-weight: 600 }
 .amount .standing { flex: 1 1 15rem; padding-bottom: 0.35rem }
 
 .least-targets {

@@ -2,6 +2,7 @@
 import ../current
 import ../study { Group }
 import ../words
+import ./fit { Fit }
 import ./number_fields { BudgetField, LeastTargetField }
 
 pub view BudgetPanel() {
@@ -36,18 +37,20 @@ pub view BudgetPanel() {
         </div>
       </div>
     }
+    <Fit/>
   </section>
 }
 
 // What's left or over. It's beside the budget's field, and also below the total.
-pub view Standing() {
+pub view Standing(children: view() = view() {}) {
   if current.standing is some(balance) {
     (amount, rest) = words.standing(balance, current.study.rates.screening * current.reserve)
     <p class="standing">
       <b class={if balance.is_over() { "danger" } else { "success" }}>
         {amount}
       </b>
-      " {rest}"
+      " {rest} "
+      children()
     </p>
   }
 }

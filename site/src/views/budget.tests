@@ -81,7 +81,9 @@ test "the quote says what's left or over, and whether what's left covers the res
     ("8,367.99", "$0.01 over the budget of $8,367.99."),
   ] {
     tab.type("Budget", budget)
-    expect text(tab, "#quote .standing") == said and text(tab, "#budget .standing") == said
+    expect text(tab, "#budget .standing") == said
+    expect text(tab, "#quote .standing")
+      == if budget == "8,367.99" { "{said} See the fit" } else { said }
   }
 }
 

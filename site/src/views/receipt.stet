@@ -7,6 +7,7 @@ import ../quote { Quote }
 import ../words
 import ./bottleneck { Bottleneck }
 import ./budget { Standing }
+import ./fit { FitLink }
 import ./name_field { NameField }
 import ./notice_list { NoticeList }
 import ./obstacles { Obstacles }
@@ -27,7 +28,7 @@ pub view Receipt() {
     if current.priced is some(priced) {
       <Lines/>
       <Total priced={priced}/>
-      <Standing/>
+      <Standing><FitLink/></Standing>
       <Bottleneck/>
       <Reserve/>
       <NoticeList/>

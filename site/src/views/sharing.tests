@@ -1,16 +1,10 @@
 import csv
 import json
-import test_tabs { BrowserTab, css, open_tab }
-import ../helpers { enter, total }
+import test_tabs { css, open_tab }
+import ../helpers { copied_link, enter, total }
 import ../study { Block, Group, Rates, Study }
 
 with test_tabs
-
-fn copied_link(tab: BrowserTab) -> Text {
-  link = tab.copied() else panic("a link was copied")
-  (_, fragment) = link.cut('#')
-  "/#{fragment else ""}"
-}
 
 fn link_with_fewer_farmers() -> Text {
   sender = open_tab("/", browser: "sender")
@@ -144,9 +138,10 @@ test "nothing is cut off on paper, with the widest entry in every field" {
   widest = Study {
     title: "{name}{name[..20]}",
     responses: 100_000,
-    groups: [Group { id: 0, name, target: 100_000, frequency: 88.88 }],
+    groups: [Group { id: 0, name, target: 100_000, frequency: 88.88, least_target: 100_000 }],
     blocks: [Block { id: 0, name, questions: 200, kind: :written, audience: :only([:group(0)]) }],
     rates: Rates { screening: 1000, hourly_reward: 1000, minimum_reward: 1000, setup: 1000 },
+    budget: 100_000_000,
   }
 
   tab = open_tab("/#study={saving.to_link_code(widest)}")

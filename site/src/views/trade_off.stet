@@ -1,5 +1,4 @@
 // Lets the analyst try a lower target for the bottleneck, before she changes the quote.
-import ../chance
 import ../current
 import ../quote { Quote }
 import ../relaxing { Lever, WhatIf }
@@ -96,5 +95,5 @@ view Outcome(lever: Lever, target: Headcount, before: Quote, tried: WhatIf) {
 fn widest_margin(study: Study) -> Text {
   affected = study.groups.filter(group => current.bottlenecks.any(other => other.id == group.id))
   smallest = affected.min_by(group => group.target) else panic("there's a bottleneck to relax")
-  "±{chance.margin_of_error(smallest.target).to_fixed(1)}%"
+  words.margin(smallest.target)
 }
