@@ -1,6 +1,7 @@
 // Which targets a budget buys, when the present ones cost too much.
 import fields
 import ./balance
+import ./chance
 import ./quote { Quote, reward_of }
 import ./relaxing { differ_only_in_targets, target_within }
 import ./screening { People }
@@ -98,6 +99,11 @@ pub fn Plan.cuts(self, before: Study) -> List<Cut> {
   }
 
   cuts
+}
+
+// What to hold in reserve, beyond the plan's total.
+pub fn Plan.reserve(self) -> Usd {
+  @study.rates.screening * chance.reserve(@study.groups, @quote.screened)
 }
 
 // The plan's bottlenecks that their least targets keep from going lower. A blank one counts as 1.

@@ -1,12 +1,14 @@
 // The whole quote as a CSV file.
 import csv
+import ./balance
 import ./chance
+import ./fitting
 import ./line_items
 import ./notices
 import ./quote
 import ./relaxing
 import ./screening
-import ./study { Study }
+import ./study { Study, Usd }
 import ./words
 
 // Excel needs this to read the file as UTF-8.
@@ -44,6 +46,9 @@ fn remarks(study: Study) -> List<Text> {
     )
   }
 
+  held = relaxing.held_bottlenecks(study)
+  if not held.is_empty() { said.push("No suggestion: {words.held(held)}") }
+
   extra = chance.reserve(study.groups, priced.screened)
   if extra > 0 {
     said.push(
@@ -51,6 +56,12 @@ fn remarks(study: Study) -> List<Text> {
         + "every group, hold {words.money(study.rates.screening * extra)} in reserve to screen "
         + "{extra.with_commas()} more."
     )
+  }
+
+  said += budget(study, priced.total, study.rates.screening * extra)
+  for group in study.groups {
+    least = group.least_target else continue
+    said.push("Least target for {group.label()}: {least.with_commas()}")
   }
 
   for notice in notices.of(study) {
@@ -70,6 +81,33 @@ fn bottleneck(study: Study) -> Text {
     1 => "Bottleneck: {words.names(groups)}"
     else => "Tied as the bottleneck: {words.names(groups)}"
   }
+}
+
+fn budget(study: Study, total: Usd, reserve: Usd) -> List<Text> {
+  found = balance.of(study) else return []
+  (amount, rest) = words.standing(found, reserve)
+  var said: List<Text> = ["Budget: {words.money(found.budget)}", "Balance: {amount} {rest}"]
+  match fitting.of(study) {
+    none => {}
+    some(:no_fit(cheapest)) => said.push("No fit for this budget: {words.no_fit(cheapest)}")
+    some(:fit(plan)) => {
+      said.push(
+        "Fit for this budget: The pool would be {plan.quote.screened.with_commas()}, the total "
+          + "{words.money(plan.quote.total)} and the reserve {words.money(plan.reserve())}. "
+          + "That would {words.saving(total - plan.quote.total)}."
+      )
+
+      for cut in plan.cuts(study) {
+        said.push(
+          "Fit for {cut.group.label()}: The target would go from {cut.group.target.with_commas()} "
+            + "to {cut.target.with_commas()}, and the margin of error from "
+            + "{words.margin(cut.group.target)} to {words.margin(cut.target)}."
+        )
+      }
+    }
+  }
+
+  said
 }
 
 fn warnings(study: Study) -> List<Text> {

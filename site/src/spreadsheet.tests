@@ -1,7 +1,7 @@
 import ./examples { voters }
 import ./helpers { womens_survey }
 import ./model { Draft }
-import ./study { Block, Group, Usd }
+import ./study { Block, Budget, Group, Headcount, Usd }
 
 // The first cell of each row below the total.
 fn below_total(study: Study) -> List<Text> {
@@ -60,7 +60,42 @@ test "groups that tie are all named, and a bottleneck of one response has no sug
   expect below_total(study)[3].starts_with("Reserve: ")
 }
 
-// It has every kind of row, with this name in each one that takes a name.
+test "a budget adds its balance and the fit below the total, and changes no other row" {
+  var study = Study { ..voters, budget: 4500 }
+  study.groups[1].least_target = 100
+  (before, rows) = (csv.rows(of(voters), ','), csv.rows(of(study), ','))
+  expect rows[..14] == before[..14] and rows[20..] == before[14..]
+  expect rows[14..20].all(row => row[1..] == ["", "", ""])
+  expect rows[14..20].map(row => row[0]) == [
+    "Budget: $4,500.00",
+    "Balance: $3,868.00 over the budget of $4,500.00.",
+    "Fit for this budget: The pool would be 6,560, the total $4,496.00 and the reserve $688.00. "
+      + "That would save $3,872.00.",
+    "Fit for Family farmers: The target would go from 120 to 49, and the margin of error from ±8.9% to ±14.0%.",
+    "Fit for Young veterans: The target would go from 100 to 82, and the margin of error from ±9.8% to ±10.8%.",
+    "Least target for Union members: 100",
+  ]
+}
+
+test "the sheet says when what's left wouldn't cover the reserve" {
+  expect below_total(Study { ..voters, budget: 9000 })[5..8] == [
+    "Budget: $9,000.00",
+    "Balance: $632.00 left of the budget of $9,000.00. That wouldn’t cover the reserve of $986.80.",
+    "Assumption: Groups don’t overlap.",
+  ]
+}
+
+test "the sheet says why there's no suggestion or fit, and has least targets without a budget" {
+  var study = copy voters
+  study.groups[2].least_target = 150
+  holds = "A least target holds Family farmers at 120, so"
+  expect below_total(study)[3].starts_with("No suggestion: {holds}")
+  expect below_total(study)[5] == "Least target for Family farmers: 150"
+  expect below_total(Study { ..study, budget: 6000 })[7]
+    == "No fit for this budget: The lowest total of any allowed plan is $8,368.00. {holds} that plan’s pool can’t shrink."
+}
+
+// It has every kind of row but the budget's, with this name in each one that takes a name.
 fn with_every_remark(name: Str) -> Study {
   Study {
     title: name,
@@ -87,17 +122,23 @@ test "the warnings are of frequencies over 100%, and of each block that nobody s
 }
 
 test "no title or name runs as a formula, wherever a spreadsheet splits the cells" {
+  // Seven rows have the name: two rewards, the title, the bottleneck, the suggestion or why there's
+  // none, a notice and a block. Two more are the least target, and the fit or why there's none.
+  (budget, least, named): (Budget?, Headcount?, Int) =
+    each((none, none, 7), (3000, 10, 9), (3000, 100, 9))
   for before in ["", " ", "\t", "\r", "a\n", "a,", "a;", `a",`] {
     for sign in ["=", "+", "-", "@"] {
       name = "{before}{sign}SUM(A1)"
-      sheet = of(with_every_remark(name))
+      var study = with_every_remark(name)
+      (study.budget, study.groups[1].least_target) = (budget, least)
+      sheet = of(study)
       for split in [",", ";", "\t", "\n", "\r"] {
         expect not sheet.contains("{split}{sign}SUM") and not sheet.contains("{split}\"{sign}SUM")
       }
 
-      // That's two rewards, the title, the bottleneck, the suggestion, a notice and a block.
       rows = csv.rows(sheet, ',')
-      expect rows.count(row => row[0].contains("SUM(A1)")) == 7 and rows.all(row => row.size == 4)
+      expect rows.count(row => row[0].contains("SUM(A1)")) == named
+        and rows.all(row => row.size == 4)
     }
   }
 }

@@ -1,6 +1,5 @@
 // The targets that would bring the quote within its budget, or why there are none.
 import extra/data_table
-import ../chance
 import ../current
 import ../fitting { Plan }
 import ../quote { Quote }
@@ -30,14 +29,12 @@ pub view FitLink() {
 }
 
 view Offer(plan: Plan, before: Quote) {
-  live extra = chance.reserve(plan.study.groups, plan.quote.screened)
-
   <h3>"The fit for your budget"</h3>
   <Cuts plan={plan}/>
   <dl>
     <div><dt>"New pool"</dt><dd>{plan.quote.screened.with_commas()}</dd></div>
     <div><dt>"New total"</dt><dd>{words.money(plan.quote.total)}</dd></div>
-    <div><dt>"New reserve"</dt><dd>{words.money(plan.study.rates.screening * @extra)}</dd></div>
+    <div><dt>"New reserve"</dt><dd>{words.money(plan.reserve())}</dd></div>
     <div><dt>"Saving"</dt><dd>{words.money(before.total - plan.quote.total)}</dd></div>
   </dl>
 
