@@ -1,5 +1,6 @@
 // Every way in which the analyst can change a study.
 import ./interview { sees }
+import ./quote
 import ./study {
   Audience, Block, BlockId, Budget, Frequency, Group, GroupId, Headcount, QuestionCount,
   QuestionKind, Rates, Segment, Study, has_segment, is_sound,
@@ -108,6 +109,20 @@ pub fn apply(edit study: Study, change: Change) {
     :rates(rates) => study.rates = rates
     :budget(budget) => study.budget = budget
   }
+}
+
+pub spec fn changed(study: Study, change: Change) -> Study {
+  var after = copy study
+  apply(edit after, change)
+  after
+}
+
+pub proof fn a_budget_or_a_least_target_changes_no_price(study: Study, change: Change) {
+  require change is :budget(_) | :group(_, :least_target(_))
+
+  spec after = changed(study, change)
+  claim after.groups.map(group => group.target) == study.groups.map(group => group.target)
+  claim quote.price(after) == quote.price(study)
 }
 
 fn lowest_unused(ids: [Int]) -> Int {

@@ -123,15 +123,39 @@ type Cents = Int where -2_000_000_000_000_000 <= it <= 2_000_000_000_000_000
 data Term { target: Headcount, frequency: Units, extra: ExtraCents }
 
 fn term_of(study: Study, group: Group) -> Term {
+  require group.frequency > 0
+
   extra = reward_of(study, :group(group.id)) - reward_of(study, :general)
   Term { target: group.target, frequency: group.frequency.units, extra: extra.units }
 }
 
+fn Term.target_for(self, people: People) -> Int {
+  claim 0 <= result <= @target
+
+  min(people * @frequency / screening.everybody, @target)
+}
+
 // The pool of the plan for this many people, and what its groups add to the rewards.
 fn try_plan(people: People, responses: Headcount, terms: [Term]) -> (People, Cents) {
+  require terms.size <= study.max_groups
+
+  claim never panics
+  claim result.1 == terms.sum(term => term.extra * term.target_for(people))
+  claim -20_000_000_000_000 <= result.1 <= 20_000_000_000_000
+  claim result.0 >= responses and every term in terms {
+    result.0 * term.frequency >= term.target_for(people) * 10_000
+  }
+
+  claim result.0 == responses or any term in terms {
+    (result.0 - 1) * term.frequency < term.target_for(people) * 10_000
+  }
+
   var pool: People = responses, extra: Cents = 0
-  for term in terms {
-    target = min(people * term.frequency / screening.everybody, term.target)
+  for at, term in terms {
+    invariant extra == terms[..at].sum(done => done.extra * done.target_for(people))
+    invariant -1_340_000_000_000 * at <= extra <= 1_340_000_000_000 * at
+
+    target = term.target_for(people)
     pool = max(pool, (target * screening.everybody).ceil_div(term.frequency))
     extra += term.extra * target
   }
@@ -143,13 +167,43 @@ fn try_plan(people: People, responses: Headcount, terms: [Term]) -> (People, Cen
 // it has to try every plan. But a plan stays the same down to its own pool, and the next one gives
 // up a response, so there are never more of them than there are responses.
 fn search(study: Study, now: Quote, budget: Budget) -> People {
+  require quote.price(study) == now and now.total > budget
+
+  claim never panics
+  claim terminates
+  claim is_allowed(result, study)
+  claim every other: People {
+    if is_allowed(other, study) and other > result {
+      total_for(other, study) > budget and total_for(other, study) > total_for(result, study)
+    }
+  }
+
+  claim total_for(result, study) <= budget or every other: People {
+    if is_allowed(other, study) { total_for(other, study) >= total_for(result, study) }
+  }
+
   terms = study.groups.map(group => term_of(study, group))
   fixed: Cents = (reward_of(study, :general) * study.responses + now.setup).units
   fewest = fewest_people(study)
   var people = now.screened, cheapest = now.screened, lowest: Cents = now.total.units
+  prove planned(people, study) == study
   loop {
+    invariant fewest <= people <= cheapest <= now.screened
+    invariant budget.units < lowest and lowest == total_for(cheapest, study).units
+    invariant every other: People {
+      if people < other <= now.screened {
+        total_for(other, study).units >= lowest
+          and (other <= cheapest or total_for(other, study).units > lowest)
+      }
+    }
+
+    decreases people
+
     (pool, extra) = try_plan(people, study.responses, terms)
     total: Cents = fixed + extra + study.rates.screening.units * pool
+    proof the_terms_price_the_plan(study, now, terms, people, pool, extra)
+    proof a_plan_is_the_same_down_to_its_pool(study, people, pool)
+    prove total == total_for(people, study).units
     if total <= budget.units { return people }
     if total < lowest { (cheapest, lowest) = (people, total) }
     if pool <= fewest { return cheapest }
@@ -159,6 +213,62 @@ fn search(study: Study, now: Quote, budget: Budget) -> People {
 
 // The smallest allowed plan is for this many people.
 fn fewest_people(study: Study) -> People {
+  claim if screening.pool(study) is some(now) {
+    result <= now
+      and every people: People { is_allowed(people, study) == (result <= people <= now) }
+  }
+
   groups = study.groups.map(group => Group { ..group, target: group.lowest_target() })
   screening.pool_for_the_possible(Study { ..study, groups })
+}
+
+proof fn the_terms_price_the_plan(
+  study: Study,
+  now: Quote,
+  terms: [Term],
+  people: People,
+  pool: People,
+  extra: Cents,
+) {
+  require quote.price(study) == now and is_allowed(people, study)
+  require terms == study.groups.map(group => term_of(study, group))
+  require try_plan(people, study.responses, terms) == (pool, extra)
+  claim screening.pool(planned(people, study)) == pool
+  claim total_for(people, study).units
+    == (reward_of(study, :general) * study.responses + now.setup).units
+      + extra
+      + study.rates.screening.units * pool
+
+  plan = planned(people, study)
+  prove every i, term in terms {
+    plan.groups[i].target == term.target_for(people)
+      and plan.groups[i].frequency.units == term.frequency
+  }
+
+  screening.the_least_that_fills_is_the_pool(plan, pool)
+  prove plan.unreserved() >= study.unreserved()
+  quote.rewards_by_group(plan)
+  extras_add_up(plan, plan.groups, terms, people)
+}
+
+proof fn extras_add_up(plan: Study, groups: [Group], terms: [Term], people: People) {
+  require groups.size == terms.size and every i, group in groups {
+    group.target == terms[i].target_for(people)
+      and terms[i].extra
+        == reward_of(plan, :group(group.id)).units - reward_of(plan, :general).units
+  }
+
+  claim terms.sum(term => term.extra * term.target_for(people))
+    == groups.sum(group => reward_of(plan, :group(group.id)) * group.target).units
+      - reward_of(plan, :general).units * groups.sum(group => group.target)
+
+  if not groups.is_empty() { extras_add_up(plan, groups[1..], terms[1..], people) }
+}
+
+proof fn a_plan_is_the_same_down_to_its_pool(study: Study, people: People, pool: People) {
+  require is_allowed(people, study) and screening.pool(planned(people, study)) == pool
+  claim pool <= people
+  claim every other: People {
+    if pool <= other <= people { planned(other, study) == planned(people, study) }
+  }
 }

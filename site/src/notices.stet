@@ -1,6 +1,6 @@
 // A group's members count as the general sample once its target is full. A notice says when more of
 // them are expected, and would get another interview than the one that they're priced for.
-import ./changes { Change }
+import ./changes { Change, changed }
 import ./interview { sees }
 import ./quote { reward_of, rewards_by_group }
 import ./screening
@@ -85,10 +85,4 @@ pub proof fn the_button_does_what_the_notice_said(study: Study, notice: Notice) 
   prove reward_of(after, :general) * after.unreserved()
     == reward_of(study, :general) * study.unreserved() - reward_of(study, :general) * moved
   prove screening.pool(after) == screening.pool(study)
-}
-
-spec fn changed(study: Study, change: Change) -> Study {
-  var after = copy study
-  changes.apply(edit after, change)
-  after
 }

@@ -227,9 +227,12 @@ pub fn Lever.sample_targets(self) -> List<Headcount> {
   var targets = Set.of([lowest, Int(@suggested), min(@suggested + 1, @group.target)])
   for step in 1..=steps {
     invariant every target in targets { lowest <= target <= @group.target }
+    invariant targets.has(lowest) and targets.has(@suggested)
 
     targets.add(max(lowest, @group.target * step / steps))
   }
 
-  targets.keys().sorted().filter_map(target => Headcount.of(target))
+  sorted = targets.keys().sorted()
+  prove sorted.has(lowest) and sorted.has(@suggested) and sorted.has(@group.target)
+  sorted.filter_map(target => Headcount.of(target))
 }
