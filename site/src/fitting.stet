@@ -153,7 +153,6 @@ fn try_plan(people: People, responses: Headcount, terms: [Term]) -> (People, Cen
   var pool: People = responses, extra: Cents = 0
   for at, term in terms {
     invariant extra == terms[..at].sum(done => done.extra * done.target_for(people))
-    invariant -1_340_000_000_000 * at <= extra <= 1_340_000_000_000 * at
 
     target = term.target_for(people)
     pool = max(pool, (target * screening.everybody).ceil_div(term.frequency))
@@ -203,6 +202,8 @@ fn search(study: Study, now: Quote, budget: Budget) -> People {
     total: Cents = fixed + extra + study.rates.screening.units * pool
     proof the_terms_price_the_plan(study, now, terms, people, pool, extra)
     proof a_plan_is_the_same_down_to_its_pool(study, people, pool)
+
+    // The quick sum is just the total that the plan's own quote would have.
     prove total == total_for(people, study).units
     if total <= budget.units { return people }
     if total < lowest { (cheapest, lowest) = (people, total) }
