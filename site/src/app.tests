@@ -162,6 +162,20 @@ test "the largest study is priced to the cent, and fits a phone" {
   expect not tab.overflows_horizontally(css("html"))
 }
 
+test "the largest study's 99,980 plans are all tried, and the cheapest is right to the cent" {
+  set_time_limit(120s)
+  tab = open_blank_tab()
+  tab.store(:local, "study", json.encode(largest_study()))
+  tab.visit("/")
+  tab.type("Budget", "100,000,000")
+  expect text(tab, "#quote .standing b") == "$1,013,131,334,000.00 over"
+
+  // That's 100,000 screened at $1,000, and the same rewards and questions.
+  expect text(tab, "#fit p") == "The lowest total of any allowed plan is $13,441,334,000.00."
+  tab.resize(360, 800)
+  expect not tab.overflows_horizontally(css("html"))
+}
+
 test "random use breaks nothing" {
   set_time_limit(120s)
   open_tab("/").run_random_steps(60)
