@@ -14,7 +14,8 @@ The page opens on an example, whose frequencies and rates are made up. **New** h
 1. Say how many responses you want, and add groups with a target and an expected frequency. The dots and bars show how far into the crowd each search goes.
 2. Add question blocks, and pick who sees each. Every group gets its own interview length and reward.
 3. Read the quote. It names the bottleneck, and what relaxing it would save. A slider tries other targets, and shows what they do to the margin of error. A notice says if more of a group will answer than were priced for its interview.
-4. Copy a link, download the quote as CSV, or print. Your work is kept in the browser, and changes can be undone until you reload or edit in another tab. The browser keeps one quote, so **New** and a link both ask before they replace yours.
+4. Enter a budget to see what's left. If the quote is over, **Fit to the budget** lowers the targets to what it buys. Give a group a least target to keep it from being cut too far.
+5. Copy a link, download the quote as CSV, or print. Your work is kept in the browser, and changes can be undone until you reload or edit in another tab. The browser keeps one quote, so **New** and a link both ask before they replace yours.
 
 ## The rules
 
@@ -54,15 +55,19 @@ These are **proved** of the functions that work out the figures, for every study
 | A reward is the least whole number of cents that meets both the hourly rate and the minimum. Every response gets one reward. | interview.stet, quote.stet |
 | The itemized quote has one screening line, whose count is the pool. Each group has a line with its own name, target and reward. The only other lines are for the general sample, if there is one, and for setup. | line_items.stet |
 | Each line is its count times its price, and the lines add up to the total, which is never negative. | line_items.stet, quote.stet |
-| A study with a price has a suggested target exactly when lower targets could shrink the pool. No targets for the present bottlenecks give a smaller pool than it does, and any higher one gives a larger pool. | relaxing.stet |
-| Trying a target gives the slider's group just that target. A group that ties with it keeps every response that the smaller pool can give. | relaxing.stet |
-| Relaxing lowers only the bottlenecks' targets, and never grows the pool. The saving is just what the total falls by. | relaxing.stet |
+| A study with a price has a suggested target exactly when lower targets that the least targets allow could shrink the pool. No such targets for the present bottlenecks give a smaller pool than it does, and any higher one gives a larger pool. | relaxing.stet |
+| Trying a target in the slider's range gives its group just that target. A group that ties with it keeps every response that the smaller pool can give. | relaxing.stet |
+| Relaxing lowers only the bottlenecks' targets, never to below their least targets, and never grows the pool. The saving is just what the total falls by. | relaxing.stet |
+| Entering a budget or a least target changes no target, and nothing in the price. | changes.stet |
+| What's left or over is the budget less the total. There's a fit or a "no fit" exactly when the study has a price that's above its budget. | balance.stet, fitting.stet |
+| A fit is an allowed plan, priced as any quote is. Its total is within the budget, and that of no allowed plan with a larger N is. It changes only targets, raises none, and lowers none to below its least target. | fitting.stet |
+| "No fit" means that every allowed plan is over the budget. The plan that's given is the cheapest, with the largest N of equally cheap ones. The groups to name are just its bottlenecks that can't lose a response without going below their least targets. | fitting.stet |
 | A study has notices for just the groups that the rule above gives, in their order and with their expected numbers. One with no price has none. | notices.stet |
 | The edit that a notice's button makes sets that one target to the expected number. It changes the total by just the notice's amount, and never changes the pool or takes the price away. | notices.stet |
-| Working out the price, its lines, a block's cost, the suggestion, a saving, the notices or the crowd's dots never overflows or panics. | quote.stet, line_items.stet, relaxing.stet, notices.stet, crowd.stet |
+| Working out the price, its lines, a block's cost, the suggestion, a saving, what's left, the fit's targets and total, the notices or the crowd's dots never overflows or panics. | quote.stet, line_items.stet, relaxing.stet, balance.stet, fitting.stet, notices.stet, crowd.stet |
 | A new group sees only the blocks for everyone. Removing a group doesn't change what the others see. Picking a group for a block changes no other pick, though a block for everyone then goes to that group alone. | changes.stet |
-| An edit leaves alone every group and block that it doesn't name, except that a removed group leaves the audiences. The title, the responses and the rates change only by their own edits. | changes.stet |
-| Ids are sound: no two groups or blocks share one, and no audience names a group that isn't there. That's true of the examples, and every edit and every relaxing keeps it true. | study.stet, examples.stet, changes.stet, relaxing.stet |
+| An edit leaves alone every group and block that it doesn't name, except that a removed group leaves the audiences. The title, the responses, the rates and the budget change only by their own edits. | changes.stet |
+| Ids are sound: no two groups or blocks share one, and no audience names a group that isn't there. That's true of the examples, and every edit, relaxing and fit keeps it true. | study.stet, examples.stet, changes.stet, relaxing.stet, fitting.stet |
 | Saved text or a link is only opened if its ids are sound, and every such study reads back as it was saved. | saving.stet |
 | Every link that's made for a study reads back as that study, and the page gives `Clipboard.write` nothing but such a link. A study has no link exactly when the code would have over 64,000 characters. That the fields alone can't make one so long is only tested. | saving.stet, app.stet |
 
@@ -72,7 +77,9 @@ The proofs stop at those functions. What connects them to the page is **only tes
 
 - That the page shows their answers, and sends each edit to the right row. Page tests read back figures that were worked out by hand.
 - That the open study comes only from the sources above, even through undo or a second tab. Its ids are checked after each event of a page test.
-- That the slider offers no target above the present one, which the proof about trying a target assumes.
+- That the slider offers no target above the present one or below the least, which the proof about trying a target assumes. Also, that the page says why when a least target leaves no slider.
+- The fit's list of lowered groups, its reserve and its saving, and that its button opens the fit's own study as one step. Also, whether what's left is said to cover the reserve.
+- That older links and saved quotes open with the budget and the least targets blank.
 - A notice's wording and its place in the quote, and that its button is one step and ignores a double click's second half.
 - The CSV's text: that its figures are the page's, and that no name runs as a formula. No spreadsheet program has been tried.
 - That Copy link is given the open study, and what it says if there's no link.
@@ -87,12 +94,17 @@ These figures are **only tested** too, on generated studies: each block's cost, 
 - Relaxing a target moves those responses to the general sample. If its interview is the longer one, that can cost more, and the page says so.
 - In the picture of the crowd, each share is rounded up to whole dots. If they then don't all fit, the longest searches lose some, but each group of a priced study keeps at least one.
 - A group whose blocks differ from the general sample's but pay the same still has its notice, which says that it would add $0.00.
+- A blank least target counts as 1 when there's no fit too. So a bottleneck that's down to one response in the cheapest plan is named, and the page says that a blank counts as 1.
+- The budget, the least targets and the fit have a panel of their own, below the groups and apart from the suggestion. What's left or over is also below the total, with a link to the fit. Blank fields there stay off the paper.
+- The CSV also says when a least target leaves no suggestion.
 - A block that nobody sees is still charged for its setup, and is flagged.
 - A study has up to 100,000 responses, 12 groups and 40 blocks of 200 questions. A target is at least 1, and a rate is in US dollars, up to $1,000.
 
 ## The code
 
 The files at the top of site/src are plain types and functions, apart from current.stet, which has the state, and app.stet, which lays out the page. The views are in site/src/views, with their styles and page tests.
+
+The search for a fit tries every distinct plan, since a smaller one can cost more. There are at most 100,000, which adds some 10 to 15 ms to a key in the largest survey, as measured by hand in Chromium.
 
 The page uses Stet's look, data table, undo history, menus, dialog, toasts, tooltips, shortcuts and icons. It leaves out four parts that might have fitted:
 
