@@ -7,6 +7,10 @@ A page that prices a survey's questions and respondent groups together, and show
     stet test           # runs the tests
     stet release        # writes the site to site/dist
 
+## An open question
+
+**How should clients share the screening?** The ticket for the table of costs asks for "the cost of screening to find those respondents", and none of its cases has two rows that pay for screening. Charging each group for a search of its own would bill $12,360.00 for the example's pool of $6,400.00, and SPEC.md says that a person is never charged once per group. So the pool is divided, as [How a cost is worked out](#how-a-cost-is-worked-out) says. The owner hasn't settled that way of dividing it.
+
 ## Using it
 
 The page opens on an example, whose frequencies and rates are made up. **New** has a blank survey.
@@ -15,7 +19,8 @@ The page opens on an example, whose frequencies and rates are made up. **New** h
 2. Add question blocks, and pick who sees each. Every group gets its own interview length and reward.
 3. Read the quote. It names the bottleneck, and what relaxing it would save. A slider tries other targets, and shows what they do to the margin of error. A notice says if more of a group will answer than were priced for its interview.
 4. Enter a budget to see what's left. If the quote is over, **Fit to the budget** lowers the targets to what it buys. Give a group a least target to keep it from being cut too far.
-5. Copy a link, download the quote as CSV, or print. Your work is kept in the browser, and changes can be undone until you reload or edit in another tab. The browser keeps one quote, so **New** and a link both ask before they replace yours.
+5. If clients share the survey, **What each group costs** has each one's bill.
+6. Copy a link, download the quote as CSV, or print. Your work is kept in the browser, and changes can be undone until you reload or edit in another tab. The browser keeps one quote, so **New** and a link both ask before they replace yours.
 
 ## The rules
 
@@ -37,9 +42,34 @@ The owner has settled these.
   - The fit is the allowed plan with the largest N whose total is within the budget. A smaller N can cost more. The fit's button sets its targets and nothing else, as one step for Undo, and a double click does no more.
   - If there's no fit, the quote gives the lowest total of any allowed plan, taking the largest N of equally cheap ones. It names each of that plan's bottlenecks that its least target keeps from going lower.
 - The budget, what's left or over, the fit or why there's none, and any least targets are on paper too.
-- The CSV is the whole quote. Below its lines and total, it has the title, the responses, the bottleneck and the suggestion, the reserve, the budget and the fit, the least targets, the notices, the warnings and the footer's two assumptions. Those rows put nothing in the columns of figures, and no title or name can run as a formula.
+- A quote with a price has a table of costs, for the present targets. One with no price has none.
+  - It has a row for each group, in their order, and then one for the general sample if that has any responses.
+  - A row has its screening, its rewards as in the itemized quote, and the setup of any block that it alone sees. None is negative, and its cost is their sum. Its cost per response is to the nearest cent, with a half going up.
+  - A last row, "Other setup", has the setup of the remaining blocks, unless that's $0.00.
+  - The table doesn't push the total or the bottleneck down the page. It's on paper too, with how a cost is worked out.
+- The CSV is the whole quote. Below its lines and total, it has the title, the responses, the bottleneck and the suggestion, the reserve, the budget and the fit, the least targets, the notices, the warnings, the footer's two assumptions and the costs. Those rows put nothing in the columns of figures, and no title or name can run as a formula.
 - Every link that Copy link gives opens as the same quote. A link whose code has over 64,000 characters is refused, so if a quote is too large for one, Copy link says so and leaves the clipboard alone.
 - A frequency goes in steps of 0.01%, and the browser keeps one quote.
+
+## How a cost is worked out
+
+A cost is screening, rewards and setup. The costs and "Other setup" add up to the total. The reserve isn't in them.
+
+- **Screening.** Each row pays to screen its own respondents. The rest of the pool is screened only because some groups are still short after as many people as there are responses. Each of those further people is split equally among the groups that still need them, as "Need to screen" shows. So the general sample pays for nobody else, and no group pays more than a search of its own would cost.
+- **Odd cents.** The shares are settled from the shortest search up, and each is rounded down, so odd cents fall to the longer searches. Of two that are equally long, the later group comes second.
+- **Rewards** are the row's line in the itemized quote.
+- **Setup** is that of the blocks that no other row sees. A block that several rows see, or none, is in "Other setup". An empty general sample has no row, so it doesn't count as seeing a block.
+
+The example has 1,000 responses, and a pool of 16,000 at $0.40:
+
+| People | Who pays | First-time voters | Union members | Young veterans | Family farmers | General sample |
+|-|-|-:|-:|-:|-:|-:|
+| 1,000 respondents | Their own row | 200 | 180 | 100 | 120 | 400 |
+| 1,001 to 2,500 | Four groups | 375 | 375 | 375 | 375 | |
+| 2,501 to 4,000 | Three groups | | 500 | 500 | 500 | |
+| 4,001 to 8,000 | Two groups | | | 2,000 | 2,000 | |
+| 8,001 to 16,000 | One group | | | | 8,000 | |
+| **Screening** | **$6,400.00** | $230.00 | $422.00 | $1,190.00 | $4,398.00 | $160.00 |
 
 ## What's proved and what's tested
 
