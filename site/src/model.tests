@@ -138,3 +138,19 @@ pub fn plan_totals(study: Study) -> List<(Int, Int)> {
 
   found
 }
+
+// Every number of groups from 1 to 12 divides this.
+pub const parts_of_a_cent = 27_720
+
+// What a group pays for screening before any rounding, added up one stretch of the pool at a time.
+pub fn screening_in_parts(study: Study, group: Group) -> Int {
+  var people_in_parts = group.target * parts_of_a_cent, screened = Int(study.responses)
+  for end in study.groups.map(search).sorted() {
+    if end <= screened or end > search(group) { continue }
+    still_short = study.groups.count(other => search(other) > screened)
+    people_in_parts += (end - screened) * parts_of_a_cent / still_short
+    screened = end
+  }
+
+  people_in_parts * study.rates.screening.units
+}
