@@ -84,7 +84,7 @@ pub fn seconds(study: Study, segment: Segment) -> Int {
   total
 }
 
-fn reward_cents(study: Study, segment: Segment) -> Int {
+pub fn reward_cents(study: Study, segment: Segment) -> Int {
   earned = (seconds(study, segment) * study.rates.hourly_reward.units + 3599) / 3600
   max(earned, study.rates.minimum_reward.units)
 }
@@ -153,4 +153,24 @@ pub fn screening_in_parts(study: Study, group: Group) -> Int {
   }
 
   people_in_parts * study.rates.screening.units
+}
+
+// Each segment that has responses, and how many.
+pub fn respondents(study: Study) -> List<(Segment, Int)> {
+  var found = study.groups.map(group => (Segment.group(group.id), Int(group.target)))
+  general = study.responses - study.groups.sum(group => group.target)
+  if general > 0 { found.push((:general, general)) }
+  found
+}
+
+// The setup of the blocks that this segment sees, and no other respondent does.
+pub fn own_setup_cents(study: Study, segment: Segment) -> Int {
+  var alone = blocks_seen(study, segment)
+  for (other, _) in respondents(study) {
+    if other == segment { continue }
+    theirs = blocks_seen(study, other)
+    alone.retain(block => not theirs.has(block))
+  }
+
+  alone.sum(block => block.questions * study.rates.setup.units)
 }
