@@ -15,6 +15,7 @@ footer { padding-inline: 0.5rem; color: var(--muted-foreground); font-size: 0.8r
   main { grid-template-columns: minmax(0, 1fr) 27rem }
 
   .side {
+    grid-area: 1 / 2 / span 3;
     position: sticky;
     top: calc(var(--bar-height) + 1.25rem);
     max-height: calc(100dvh - var(--bar-height) - 2rem);
@@ -24,4 +25,4 @@ footer { padding-inline: 0.5rem; color: var(--muted-foreground); font-size: 0.8r
   }
 }
 
-@media print { .side { order: -1 } }
+@media print { .side { order: -2 } }

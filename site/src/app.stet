@@ -6,6 +6,7 @@ import ./current
 import ./saving
 import ./views/blocks { Blocks }
 import ./views/budget { BudgetPanel }
+import ./views/cost_table { CostPanel }
 import ./views/groups { Groups }
 import ./views/interviews { Interviews }
 import ./views/pool { CrowdPicture, Headline, SharingNote }
@@ -43,6 +44,12 @@ view Page() {
     <main>
       <Worksheet/>
       <div class="side"><Receipt/></div>
+      // This comes after the quote, so that it doesn't push the total down a phone's one column.
+      <CostPanel/>
+      <footer>
+        "This is an estimate. It assumes that groups don’t overlap, and that everyone who is invited "
+        "finishes the survey. Your quote is kept only in this browser."
+      </footer>
     </main>
     <dialog.ConfirmDialog/>
     <toasts.ToastList/>
@@ -68,9 +75,5 @@ view Worksheet() {
     <Blocks/>
     <Interviews/>
     <RateCard/>
-    <footer>
-      "This is an estimate. It assumes that groups don’t overlap, and that everyone who is invited "
-      "finishes the survey. Your quote is kept only in this browser."
-    </footer>
   </div>
 }

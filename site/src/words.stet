@@ -7,6 +7,12 @@ import ./study { Frequency, Group, Study, Usd }
 
 pub const untitled = "Untitled survey"
 
+pub const how_costs_are_worked_out = "A cost is screening, rewards and the setup of blocks that "
+  + "nobody else sees. Other blocks are in “Other setup”. The pool is charged once. Each row pays "
+  + "to screen its own respondents. Once as many people are screened as there are responses, the "
+  + "groups that are still short split the cost of each further person equally, with odd cents "
+  + "going to the longer searches. The rows add up to the total."
+
 pub fn money(amount: Usd) -> Text {
   sign = if amount < 0 { "−" } else { "" }
   "{sign}${amount.abs().text().with_commas()}"

@@ -32,6 +32,7 @@ pub view Receipt() {
       <Bottleneck/>
       <Reserve/>
       <NoticeList/>
+      <small class="screen-only"><a href="#costs">"See what each group costs"</a></small>
     } else {
       <Obstacles/>
     }
