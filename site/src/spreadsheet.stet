@@ -2,6 +2,7 @@
 import csv
 import ./balance
 import ./chance
+import ./costs
 import ./fitting
 import ./line_items
 import ./notices
@@ -68,10 +69,26 @@ fn remarks(study: Study) -> List<Text> {
     said.push("Notice for {notice.group.label()}: {words.notice(notice)}")
   }
 
-  said + warnings(study) + [
-    "Assumption: Groups don’t overlap.",
-    "Assumption: Everyone who is invited finishes the survey.",
-  ]
+  said
+    + warnings(study)
+    + [
+      "Assumption: Groups don’t overlap.",
+      "Assumption: Everyone who is invited finishes the survey.",
+    ]
+    + cost_rows(study)
+}
+
+fn cost_rows(study: Study) -> List<Text> {
+  found = costs.of(study) else return []
+  var said = found.rows.map(row => {
+    "Cost for {study.label_of(row.segment)}: {words.money(row.screening)} of screening, "
+      + "{words.money(row.rewards)} of rewards and {words.money(row.setup)} of setup make "
+      + "{words.money(row.total)}, or {words.money(row.per_response)} a response."
+  })
+
+  if found.other_setup > 0 { said.push("Other setup: {words.money(found.other_setup)}") }
+  said.push("How costs are worked out: {words.how_costs_are_worked_out}")
+  said
 }
 
 fn bottleneck(study: Study) -> Text {

@@ -1,7 +1,7 @@
 import ./examples { voters }
-import ./helpers { womens_survey }
+import ./helpers { plain_survey, womens_survey }
 import ./model { Draft }
-import ./study { Block, Budget, Group, Headcount, Usd }
+import ./study { Block, Budget, Group, Headcount, Rates, Usd }
 
 // The first cell of each row below the total.
 fn below_total(study: Study) -> List<Text> {
@@ -41,6 +41,31 @@ test "the women's survey has its title as text, a notice, and no suggestion or r
       + "this group’s interview. Raising just this target to 500 would add $1,200.00 to the total.",
     "Assumption: Groups don’t overlap.",
     "Assumption: Everyone who is invited finishes the survey.",
+    "Cost for Women: $40.00 of screening, $420.00 of rewards and $120.00 of setup make $580.00, or $5.80 a response.",
+    "Cost for General sample: $360.00 of screening, $1,080.00 of rewards and $0.00 of setup make $1,440.00, or $1.60 a response.",
+    "Other setup: $192.00",
+    "How costs are worked out: {words.how_costs_are_worked_out}",
+  ]
+}
+
+test "with free screening, the total is still the ninth row, and the costs are below it" {
+  rows = csv.rows(of(Study { ..voters, rates: Rates { screening: 0 } }), ',')
+  expect rows[8] == ["Total", "", "", "1968.00"]
+  expect rows[9..].all(row => row[1..] == ["", "", ""])
+  expect rows[16..22].map(row => row[0]) == [
+    "Cost for First-time voters: $0.00 of screening, $300.00 of rewards and $72.00 of setup make $372.00, or $1.86 a response.",
+    "Cost for Union members: $0.00 of screening, $324.00 of rewards and $0.00 of setup make $324.00, or $1.80 a response.",
+    "Cost for Family farmers: $0.00 of screening, $288.00 of rewards and $48.00 of setup make $336.00, or $2.80 a response.",
+    "Cost for Young veterans: $0.00 of screening, $180.00 of rewards and $0.00 of setup make $180.00, or $1.80 a response.",
+    "Cost for General sample: $0.00 of screening, $480.00 of rewards and $0.00 of setup make $480.00, or $1.20 a response.",
+    "Other setup: $276.00",
+  ]
+}
+
+test "the sheet leaves out other setup of $0.00" {
+  expect below_total(plain_survey(1000, []))[5..] == [
+    "Cost for General sample: $400.00 of screening, $1,200.00 of rewards and $192.00 of setup make $1,792.00, or $1.79 a response.",
+    "How costs are worked out: {words.how_costs_are_worked_out}",
   ]
 }
 
@@ -122,10 +147,11 @@ test "the warnings are of frequencies over 100%, and of each block that nobody s
 }
 
 test "no title or name runs as a formula, wherever a spreadsheet splits the cells" {
-  // Seven rows have the name: two rewards, the title, the bottleneck, the suggestion or why there's
-  // none, a notice and a block. Two more are the least target, and the fit or why there's none.
+  // Nine rows have the name: two rewards, the title, the bottleneck, the suggestion or why there's
+  // none, a notice, a block and two costs. Two more are the least target, and the fit or why
+  // there's none.
   (budget, least, named): (Budget?, Headcount?, Int) =
-    each((none, none, 7), (3000, 10, 9), (3000, 100, 9))
+    each((none, none, 9), (3000, 10, 11), (3000, 100, 11))
   for before in ["", " ", "\t", "\r", "a\n", "a,", "a;", `a",`] {
     for sign in ["=", "+", "-", "@"] {
       name = "{before}{sign}SUM(A1)"

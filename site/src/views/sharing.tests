@@ -3,6 +3,7 @@ import json
 import test_tabs { css, open_tab }
 import ../helpers { copied_link, enter, total }
 import ../study { Block, Group, Rates, Study }
+import ../words
 
 with test_tabs
 
@@ -92,6 +93,18 @@ test "the spreadsheet has the quote's lines, and then the rest of it" {
       + "in reserve to screen 2,467 more. |  |  | ",
     "Assumption: Groups don’t overlap. |  |  | ",
     "Assumption: Everyone who is invited finishes the survey. |  |  | ",
+    "Cost for First-time voters: $230.00 of screening, $300.00 of rewards and $72.00 of setup make "
+      + "$602.00, or $3.01 a response. |  |  | ",
+    "Cost for Union members: $422.00 of screening, $324.00 of rewards and $0.00 of setup make "
+      + "$746.00, or $4.14 a response. |  |  | ",
+    "Cost for Family farmers: $4,398.00 of screening, $288.00 of rewards and $48.00 of setup make "
+      + "$4,734.00, or $39.45 a response. |  |  | ",
+    "Cost for Young veterans: $1,190.00 of screening, $180.00 of rewards and $0.00 of setup make "
+      + "$1,370.00, or $13.70 a response. |  |  | ",
+    "Cost for General sample: $160.00 of screening, $480.00 of rewards and $0.00 of setup make "
+      + "$640.00, or $1.60 a response. |  |  | ",
+    "Other setup: $276.00 |  |  | ",
+    "How costs are worked out: {words.how_costs_are_worked_out} |  |  | ",
   ]
 }
 
