@@ -9,6 +9,10 @@ type Cents = Int where 0 <= it <= study.max_responses * screening.everybody * st
 // Divides searches that all start together, given what each would cost alone. Everyone needs the
 // whole of the shortest, so it pays an equal part of its cost, and the others divide what's left.
 fn split(searches: [Cents]) -> List<Cents> {
+  claim never panics except ["deep recursion"]
+  claim result.size == searches.size and result.sum() == (searches.max() else 0)
+  claim every i, cents in searches { result[i] <= cents }
+
   shortest = searches.min() else return []
   at = searches.find(shortest) else panic("the shortest is one of them")
   share = shortest / searches.size
@@ -29,10 +33,51 @@ fn further_search(study: Study, group: Group) -> Cents {
 
 // Returns what each group pays for screening, in the groups' order.
 pub fn of_groups(study: Study) -> List<Usd> {
-  require screening.pool(study) is not none
+  require screening.pool(study) is not none and study.unreserved() >= 0
 
-  further = split(study.groups.map(group => further_search(study, group)))
-  List.filled_by(further.size, i => {
-    study.rates.screening * study.groups[i].target + Usd.units(further[i])
-  })
+  claim never panics except ["deep recursion"]
+  claim result.size == study.groups.size
+
+  // With the general sample's own respondents, the shares pay for the pool exactly once.
+  claim if screening.pool(study) is some(people) {
+    result.sum() + study.rates.screening * study.unreserved() == study.rates.screening * people
+  }
+
+  // A group pays for its own respondents at least, and never more than for a search of its own.
+  claim every i, group in study.groups {
+    screening.people_to_fill(group) is some(alone)
+      and study.rates.screening * group.target <= result[i] <= study.rates.screening * alone
+  }
+
+  // A group that fills along with the sample pays nothing toward the others' searches.
+  claim every i, group in study.groups {
+    if screening.fills_group(study.responses, group) {
+      result[i] == study.rates.screening * group.target
+    }
+  }
+
+  rate = study.rates.screening
+  searches = study.groups.map(group => further_search(study, group))
+  further = split(searches)
+  shares = List.filled_by(further.size, i => rate * study.groups[i].target + Usd.units(further[i]))
+
+  spec people = screening.pool(study) else 0
+  prove every i, group in study.groups {
+    screening.people_to_fill(group) is some(alone)
+      and alone <= people
+      and searches[i] == rate.units * max(0, alone - study.responses)
+  }
+
+  prove every cents in searches { cents <= rate.units * (people - study.responses) }
+  prove people == study.responses
+    or any group in study.groups { screening.people_to_fill(group) == people }
+  prove further.sum() == rate.units * (people - study.responses)
+  prove every n in 0..=shares.size {
+    shares[..n].sum().units
+      == study.groups[..n].sum(group => rate.units * group.target) + further[..n].sum()
+  }
+
+  prove study.groups.sum(group => rate.units * group.target) == rate.units * study.reserved()
+  prove shares.sum().units == rate.units * study.reserved() + further.sum()
+  shares
 }
