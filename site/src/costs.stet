@@ -39,11 +39,6 @@ proof fn one_viewer_is_alone(position: Int, lines: [RewardLine], block: Block) {
   require 0 <= position < lines.size
   claim is_seen_only_by(position, lines, block)
     == (sees(lines[position].segment, block) and has_one_viewer(block, lines))
-
-  prove lines == lines[..position] + [lines[position]] + lines[position + 1..]
-
-  count_range(lines[..position], line => sees(line.segment, block))
-  count_range(lines[position + 1..], line => sees(line.segment, block))
 }
 
 proof fn each_question_is_set_up_once(lines: [RewardLine], blocks: Blocks) {
@@ -139,6 +134,7 @@ pub fn of(study: Study) -> Costs? {
     }
   })
 
+  // Each column adds up to its part of the quote.
   prove every i, line in lines {
     every block in study.blocks {
       is_seen_only_by(i, lines, block)

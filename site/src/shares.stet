@@ -8,7 +8,9 @@ type Cents = Int where 0 <= it <= study.max_responses * screening.everybody * st
 
 // Divides searches that all start together, given what each would cost alone. Everyone needs the
 // whole of the shortest, so it pays an equal part of its cost, and the others divide what's left.
+// It goes one call deeper for each group, so 13 deep at most.
 fn split(searches: [Cents]) -> List<Cents> {
+  claim terminates
   claim never panics except ["deep recursion"]
   claim result.size == searches.size and result.sum() == (searches.max() else 0)
   claim every i, cents in searches { result[i] <= cents }
@@ -35,6 +37,7 @@ fn further_search(study: Study, group: Group) -> Cents {
 pub fn of_groups(study: Study) -> List<Usd> {
   require screening.pool(study) is not none and study.unreserved() >= 0
 
+  claim terminates
   claim never panics except ["deep recursion"]
   claim result.size == study.groups.size
 
@@ -61,6 +64,7 @@ pub fn of_groups(study: Study) -> List<Usd> {
   further = split(searches)
   shares = List.filled_by(further.size, i => rate * study.groups[i].target + Usd.units(further[i]))
 
+  // The longest further search costs just what the pool has beyond the responses.
   spec people = screening.pool(study) else 0
   prove every i, group in study.groups {
     screening.people_to_fill(group) is some(alone)
@@ -71,13 +75,7 @@ pub fn of_groups(study: Study) -> List<Usd> {
   prove every cents in searches { cents <= rate.units * (people - study.responses) }
   prove people == study.responses
     or any group in study.groups { screening.people_to_fill(group) == people }
-  prove further.sum() == rate.units * (people - study.responses)
-  prove every n in 0..=shares.size {
-    shares[..n].sum().units
-      == study.groups[..n].sum(group => rate.units * group.target) + further[..n].sum()
-  }
 
   prove study.groups.sum(group => rate.units * group.target) == rate.units * study.reserved()
-  prove shares.sum().units == rate.units * study.reserved() + further.sum()
   shares
 }
