@@ -9,7 +9,7 @@ A page that prices a survey's questions and respondent groups together, and show
 
 ## An open question
 
-**How should clients share the screening?** The ticket for the table of costs asks for "the cost of screening to find those respondents", and none of its cases has two rows that pay for screening. Charging each group for a search of its own would bill $12,360.00 for the example's pool of $6,400.00, and SPEC.md says that a person is never charged once per group. So the pool is divided, as [How a cost is worked out](#how-a-cost-is-worked-out) says. The owner hasn't settled that way of dividing it.
+**How should clients share the screening?** The ticket for the table of costs asks for "the cost of screening to find those respondents", and none of its cases has two rows that pay for screening. Charging each row for a search of its own would bill $12,360.00 for the example's pool of $6,400.00, and SPEC.md says that a person is never charged once per group. So the pool is divided, as [How a cost is worked out](#how-a-cost-is-worked-out) says. The owner hasn't settled that way of dividing it.
 
 ## Using it
 
@@ -56,7 +56,7 @@ The owner has settled these.
 A cost is screening, rewards and setup. The costs and "Other setup" add up to the total. The reserve isn't in them.
 
 - **Screening.** Each row pays to screen its own respondents. The rest of the pool is screened only because some groups are still short after as many people as there are responses. Each of those further people is split equally among the groups that still need them, as "Need to screen" shows. So the general sample pays for nobody else, and no group pays more than a search of its own would cost.
-- **Odd cents.** The shares are settled from the shortest search up, and each is rounded down, so odd cents fall to the longer searches. Of two that are equally long, the later group comes second.
+- **Odd cents.** The shares are settled from the shortest search up, and each is rounded down, so odd cents fall to the longer searches. Of two that are equally long, the later group is settled last. A share is at most about 3 cents from the exact one.
 - **Rewards** are the row's line in the itemized quote.
 - **Setup** is that of the blocks that no other row sees. A block that several rows see, or none, is in "Other setup". An empty general sample has no row, so it doesn't count as seeing a block.
 
@@ -94,6 +94,11 @@ These are **proved** of the functions that work out the figures, for every study
 | "No fit" means that every allowed plan is over the budget. The plan that's given is the cheapest, with the largest N of equally cheap ones. The groups to name are just its bottlenecks that can't lose a response without going below their least targets. | fitting.stet |
 | A study has notices for just the groups that the rule above gives, in their order and with their expected numbers. One with no price has none. | notices.stet |
 | The edit that a notice's button makes sets that one target to the expected number. It changes the total by just the notice's amount, and never changes the pool or takes the price away. | notices.stet |
+| A study has costs exactly when it has a price, with a row for each line of rewards, in order. A row has that line's rewards, and the setup of just the blocks that it sees and no other row does. | costs.stet |
+| A row's cost is its three parts added up, and no part is negative. Its cost per response is to the nearest cent, with a half going up. | costs.stet |
+| The rows' screening adds up to the one pool's, their setup and the other setup to the quote's, and their costs and the other setup to the total. | costs.stet |
+| A group pays at least to screen its own respondents, and never more than a search of its own would cost. The general sample, and a group that fills within the number of responses, pay only for their own. That the further people are split *equally* is only tested. | shares.stet, costs.stet |
+| Working out the costs never overflows or panics. The proof leaves out the stack, which goes one call deeper for each group. | shares.stet, costs.stet |
 | Working out the price, its lines, a block's cost, the suggestion, a saving, what's left, the fit's targets and total, the notices or the crowd's dots never overflows or panics. | quote.stet, line_items.stet, relaxing.stet, balance.stet, fitting.stet, notices.stet, crowd.stet |
 | A new group sees only the blocks for everyone. Removing a group doesn't change what the others see. Picking a group for a block changes no other pick, though a block for everyone then goes to that group alone. | changes.stet |
 | An edit leaves alone every group and block that it doesn't name, except that a removed group leaves the audiences. The title, the responses, the rates and the budget change only by their own edits. | changes.stet |
@@ -111,11 +116,12 @@ The proofs stop at those functions. What connects them to the page is **only tes
 - The fit's list of lowered groups, its reserve and its saving, and that its button opens the fit's own study as one step. Also, whether what's left is said to cover the reserve.
 - That older links and saved quotes open with the budget and the least targets blank.
 - A notice's wording and its place in the quote, and that its button is one step and ignores a double click's second half.
+- That the table of costs is for the present targets, leaves out an "Other setup" of $0.00, comes after the quote, and isn't cut off on a phone or on paper.
 - The CSV's text: that its figures are the page's, and that no name runs as a formula. No spreadsheet program has been tried.
 - That Copy link is given the open study, and what it says if there's no link.
 - Reading typed numbers, and the browser's storage and address. That work outlasts a killed browser was tried by hand.
 
-These figures are **only tested** too, on generated studies: each block's cost, the headline's figures and the comparison with separate searches, against the plain model in model.tests; the reserve, against a plain binomial sum; that relaxing costs more only if the general sample has a longer interview; and that every group of a priced study is in the crowd. The margin of error, undo, and what the other edits do to the thing that they name are tested on examples. On paper, it's tested at A4's width that no name or figure is cut off outside the timelines.
+These figures are **only tested** too, on generated studies: each block's cost, each group's exact share of the screening, the headline's figures and the comparison with separate searches, against the plain model in model.tests; the reserve, against a plain binomial sum; that relaxing costs more only if the general sample has a longer interview; and that every group of a priced study is in the crowd. The margin of error, undo, and what the other edits do to the thing that they name are tested on examples. On paper, it's tested at A4's width that no name or figure is cut off outside the timelines.
 
 ## Where the brief was silent
 
@@ -127,6 +133,7 @@ These figures are **only tested** too, on generated studies: each block's cost, 
 - A blank least target counts as 1 when there's no fit too. So a bottleneck that's down to one response in the cheapest plan is named, and the page says that a blank counts as 1.
 - The budget, the least targets and the fit have a panel of their own, below the groups and apart from the suggestion. What's left or over is also below the total, with a link to the fit. Blank fields there stay off the paper.
 - The CSV also says when a least target leaves no suggestion.
+- The costs have a panel of their own, with a link from the quote. It follows the quote on a phone and on paper, and is below the rates on a wide screen. In the CSV, the costs and how they're worked out are the last rows.
 - A block that nobody sees is still charged for its setup, and is flagged.
 - A study has up to 100,000 responses, 12 groups and 40 blocks of 200 questions. A target is at least 1, and a rate is in US dollars, up to $1,000.
 
@@ -136,9 +143,10 @@ The files at the top of site/src are plain types and functions, apart from curre
 
 The search for a fit tries every distinct plan, since a smaller one can cost more. There are at most 100,000, which adds some 10 to 15 ms to a key in the largest survey, as measured by hand in Chromium.
 
-The page uses Stet's look, data table, undo history, menus, dialog, toasts, tooltips, shortcuts and icons. It leaves out four parts that might have fitted:
+The page uses Stet's look, data table, undo history, menus, dialog, toasts, tooltips, shortcuts and icons. It leaves out five parts that might have fitted:
 
 - `MultiSelect`, since a block has few possible audiences, and toggles also show who *doesn't* see it.
 - The shortcuts' `Listener`, since it leaves Ctrl+Z in a field to the browser. Here those keys use the page's history everywhere, and all the typing in a field is one step.
 - extra/sortable, since no order changes the price.
+- The data table's cards, for the costs on a phone, since they put each figure on a line of its own with no label. The table is restyled instead.
 - The data table's `grid`, for editing groups and blocks. Their rows are small forms that change the quote at each key, with a bar or toggles across the whole row.
