@@ -73,7 +73,7 @@ The example has 1,000 responses, and a pool of 16,000 at $0.40:
 
 ## What's proved and what's tested
 
-These are **proved** of the functions that work out the figures, for every study whose ids are sound, as the row on ids describes.
+A *study* is all that you enter: the title, responses, groups, blocks, rates and budget. These rules are **proved** of the functions that work out its figures. They hold for every *sound* study, in which no two groups or blocks share an id, and no block is shown to a group that isn't there.
 
 | Rule | In site/src |
 |-|-|
@@ -85,33 +85,32 @@ These are **proved** of the functions that work out the figures, for every study
 | A reward is the least whole number of cents that meets both the hourly rate and the minimum. Every response gets one reward. | interview.stet, quote.stet |
 | The itemized quote has one screening line, whose count is the pool. Each group has a line with its own name, target and reward. The only other lines are for the general sample, if there is one, and for setup. | line_items.stet |
 | Each line is its count times its price, and the lines add up to the total, which is never negative. | line_items.stet, quote.stet |
-| A study with a price has a suggested target exactly when lower targets that the least targets allow could shrink the pool. No such targets for the present bottlenecks give a smaller pool than it does, and any higher one gives a larger pool. | relaxing.stet |
+| A study with a price has a suggested target exactly when lower targets that the least targets allow could shrink the pool. The suggestion gives the smallest pool that the present bottlenecks' least targets allow, and any higher target gives a larger one. It needn't give a lower total. | relaxing.stet |
 | Trying a target in the slider's range gives its group just that target. A group that ties with it keeps every response that the smaller pool can give. | relaxing.stet |
 | Relaxing lowers only the bottlenecks' targets, never to below their least targets, and never grows the pool. The saving is just what the total falls by. | relaxing.stet |
 | Entering a budget or a least target changes no target, and nothing in the price. | changes.stet |
 | What's left or over is the budget less the total. There's a fit or a "no fit" exactly when the study has a price that's above its budget. | balance.stet, fitting.stet |
-| A fit is an allowed plan, priced as any quote is. Its total is within the budget, and that of no allowed plan with a larger N is. It changes only targets, raises none, and lowers none to below its least target. | fitting.stet |
-| "No fit" means that every allowed plan is over the budget. The plan that's given is the cheapest, with the largest N of equally cheap ones. The groups to name are just its bottlenecks that can't lose a response without going below their least targets. | fitting.stet |
-| A study has notices for just the groups that the rule above gives, in their order and with their expected numbers. One with no price has none. | notices.stet |
+| A fit is an allowed plan, priced as any quote is. Its total is within the budget, and every allowed plan with a larger N is over it. It changes only targets, raises none, and lowers none to below its least target. | fitting.stet |
+| "No fit" means that every allowed plan is over the budget. The plan that's given is the cheapest, with the largest N of equally cheap ones. The groups that it names are just that plan's bottlenecks that can't lose a response without going below their least targets. | fitting.stet |
+| A study has notices for just the groups that [the rule for notices](#the-rules) gives, in their order and with their expected numbers. One with no price has none. | notices.stet |
 | The edit that a notice's button makes sets that one target to the expected number. It changes the total by just the notice's amount, and never changes the pool or takes the price away. | notices.stet |
 | A study has costs exactly when it has a price, with a row for each line of rewards, in order. A row has that line's rewards, and the setup of just the blocks that it sees and no other row does. | costs.stet |
 | A row's cost is its three parts added up, and no part is negative. Its cost per response is to the nearest cent, with a half going up. | costs.stet |
-| The rows' screening adds up to the one pool's, their setup and the other setup to the quote's, and their costs and the other setup to the total. | costs.stet |
+| The rows' screening adds up to the cost of the one pool. With "Other setup", their setup adds up to the quote's, and their costs add up to the total. | costs.stet |
 | A group pays at least to screen its own respondents, and never more than a search of its own would cost. The general sample, and a group that fills within the number of responses, pay only for their own. That the further people are split *equally* is only tested. | shares.stet, costs.stet |
-| Working out the costs never overflows or panics. The proof leaves out the stack, which goes one call deeper for each group. | shares.stet, costs.stet |
-| Working out the price, its lines, a block's cost, the suggestion, a saving, what's left, the fit's targets and total, the notices or the crowd's dots never overflows or panics. | quote.stet, line_items.stet, relaxing.stet, balance.stet, fitting.stet, notices.stet, crowd.stet |
+| Working out the price, its lines, a block's cost, the suggestion, a saving, what's left, the fit's targets and total, the notices, the crowd's dots or the costs never overflows or stops with an error. For the costs, that leaves out running out of stack, though the calls go only 13 deep. | quote.stet, line_items.stet, relaxing.stet, balance.stet, fitting.stet, notices.stet, crowd.stet, shares.stet, costs.stet |
 | A new group sees only the blocks for everyone. Removing a group doesn't change what the others see. Picking a group for a block changes no other pick, though a block for everyone then goes to that group alone. | changes.stet |
-| An edit leaves alone every group and block that it doesn't name, except that a removed group leaves the audiences. The title, the responses, the rates and the budget change only by their own edits. | changes.stet |
-| Ids are sound: no two groups or blocks share one, and no audience names a group that isn't there. That's true of the examples, and every edit, relaxing and fit keeps it true. | study.stet, examples.stet, changes.stet, relaxing.stet, fitting.stet |
-| Saved text or a link is only opened if its ids are sound, and every such study reads back as it was saved. | saving.stet |
-| Every link that's made for a study reads back as that study, and the page gives `Clipboard.write` nothing but such a link. A study has no link exactly when the code would have over 64,000 characters. That the fields alone can't make one so long is only tested. | saving.stet, app.stet |
+| An edit leaves alone every group and block that it doesn't name, except that a removed group leaves the audiences. The title, the responses, the rates and the budget change only by their own edits. That typing changes just the right field of a group, a block or the rates is only tested. | changes.stet |
+| The examples are sound, and a study stays sound through every edit, relaxing and fit. | study.stet, examples.stet, changes.stet, relaxing.stet, fitting.stet |
+| A saved study or a link is opened only if it's sound, and every sound study reads back as it was saved. | saving.stet |
+| Every link that's made for a study reads back as that study, and Copy link copies nothing else. A study has no link exactly when the link's code would have over 64,000 characters. That typing in the page can't make one so long is only tested. | saving.stet, app.stet |
 
 It's also proved, in app.stet, that the page opens another study only after it has found no work of yours in the open one, or you've said yes. Telling your work from an untouched example is only tested.
 
 The proofs stop at those functions. What connects them to the page is **only tested**:
 
 - That the page shows their answers, and sends each edit to the right row. Page tests read back figures that were worked out by hand.
-- That the open study comes only from the sources above, even through undo or a second tab. Its ids are checked after each event of a page test.
+- That the open study is always sound, even after Undo or an edit in a second tab. Page tests check it after each event.
 - That the slider offers no target above the present one or below the least, which the proof about trying a target assumes. Also, that the page says why when a least target leaves no slider.
 - The fit's list of lowered groups, its reserve and its saving, and that its button opens the fit's own study as one step. Also, whether what's left is said to cover the reserve.
 - That older links and saved quotes open with the budget and the least targets blank.
@@ -121,7 +120,12 @@ The proofs stop at those functions. What connects them to the page is **only tes
 - That Copy link is given the open study, and what it says if there's no link.
 - Reading typed numbers, and the browser's storage and address. That work outlasts a killed browser was tried by hand.
 
-These figures are **only tested** too, on generated studies: each block's cost, each group's exact share of the screening, the headline's figures and the comparison with separate searches, against the plain model in model.tests; the reserve, against a plain binomial sum; that relaxing costs more only if the general sample has a longer interview; and that every group of a priced study is in the crowd. The margin of error, undo, and what the other edits do to the thing that they name are tested on examples. On paper, it's tested at A4's width that no name or figure is cut off outside the timelines.
+These are **only tested** too:
+
+- On generated studies, against the plain model in model.tests: what each block adds to the total, the headline's figures, and the comparison with separate searches.
+- On generated studies: the reserve, against a plain binomial sum; that relaxing costs more only if the general sample has a longer interview; and that every group of a priced study is in the crowd.
+- On examples: the margin of error, and Undo.
+- On paper, at A4's width: that no name or figure is cut off outside the timelines. Page breaks aren't tested.
 
 ## Where the brief was silent
 
