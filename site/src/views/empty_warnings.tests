@@ -1,0 +1,101 @@
+import csv
+import test_tabs { BrowserTab, css, open_tab }
+import ../helpers { enter, open_study, plain_survey, text, total }
+import ../study { Group, Headcount, Segment, Study }
+
+with test_tabs
+
+// Its one block is for this segment alone.
+fn nurses_survey(responses: Headcount, nurses: Headcount, audience: Segment) -> Study {
+  var made =
+    plain_survey(responses, [Group { id: 0, name: "Nurses", target: nurses, frequency: 2 }])
+  made.blocks[0].audience = :only([audience])
+  made
+}
+
+fn warnings(tab: BrowserTab) -> List<Text> { tab.texts(css("#quote > .empty-interviews")) }
+
+// What follows the label, in each row that starts with it in a sheet that's downloaded now.
+fn in_sheet(tab: BrowserTab, label: Str) -> List<Text> {
+  tab.click("Download CSV")
+  file = tab.downloads().last() else panic("a sheet was downloaded")
+  csv.rows(file.text(), ',').filter_map(row => Text(try row[0].strip_prefix(label)))
+}
+
+fn would_see_none(responses: Int) -> Text {
+  "In the general sample, {responses} responses would then see no questions."
+}
+
+test "the suggestion, the slider and the fit say how many responses would see no questions" {
+  tab = open_study(nurses_survey(200, 200, :group(0)))
+  suggestion = "Relaxing Nurses from 200 to 4 would cut the pool to 200 and save $3,959.20."
+  expect total(tab) == "$4,432.00" and warnings(tab).is_empty()
+  expect text(tab, "#bottleneck p") == "{suggestion} | {would_see_none(196)}"
+  expect in_sheet(tab, "Suggestion: ") == ["{suggestion} {would_see_none(196)}"]
+
+  tab.type("Target to try", "100")
+  expect text(tab, "#saving") == "$2,020.00"
+  expect text(tab, "#trade-off .empty-interviews") == would_see_none(100)
+  tab.type("Target to try", "199")
+  expect text(tab, "#trade-off .empty-interviews")
+    == "In the general sample, 1 response would then see no questions."
+  tab.type("Target to try", "200")
+  expect text(tab, "#trade-off .empty-interviews") == ""
+
+  enter(tab, "Budget", "2,000.00")
+  expect text(tab, "#fit td").starts_with("Nurses | 200 → 79 | ")
+  expect tab.texts(css("#fit dd"))[1] == "$1,987.80"
+  expect text(tab, "#fit .empty-interviews") == would_see_none(121)
+  expect in_sheet(tab, "Fit for this budget: ")[0].ends_with("$2,444.20. {would_see_none(121)}")
+}
+
+test "once the suggestion is taken, the quote warns until the block is shown to everyone" {
+  tab = open_study(nurses_survey(200, 200, :group(0)))
+  tab.click("Relax the bottleneck")
+  said: List<Text> = [
+    "The 196 responses from the general sample see no questions, and are paid $196.00 in all.",
+  ]
+  expect total(tab) == "$472.80" and warnings(tab) == said and in_sheet(tab, "Warning: ") == said
+  tab.click("Everyone sees Core")
+  expect total(tab) == "$512.00" and warnings(tab).is_empty()
+  expect in_sheet(tab, "Warning: ").is_empty()
+}
+
+test "a group that sees no questions has a warning while there's a price" {
+  tab = open_study(nurses_survey(1000, 100, :general))
+  expect total(tab) == "$3,372.00"
+  expect warnings(tab)
+    == ["The 100 responses from Nurses see no questions, and are paid $100.00 in all."]
+  expect text(tab, "#bottleneck p")
+    == "Relaxing Nurses from 100 to 20 would cut the pool to 1,000 and save $1,584.00."
+  enter(tab, "Target for Nurses", "1")
+  expect warnings(tab) == ["The 1 response from Nurses sees no questions, and is paid $1.00."]
+  enter(tab, "Frequency of Nurses", "0")
+  expect total(tab) == "" and text(tab, ".empty-interviews") == ""
+}
+
+test "the example has no warning, and a blank survey has one until it has a block" {
+  tab = open_tab("/")
+  expect text(tab, ".empty-interviews") == ""
+  tab.click("New")
+  tab.click("A blank survey")
+  expect warnings(tab) == [
+    "The 1,000 responses from the general sample see no questions, and are paid $1,000.00 in all.",
+  ]
+  tab.click("Add a block")
+  expect text(tab, ".empty-interviews") == ""
+}
+
+test "a warning is below the total and the bottleneck, and is printed, as the offers' are" {
+  set_time_limit(120s)
+  tab = open_study(Study { ..nurses_survey(200, 100, :group(0)), budget: 2000 })
+  for (width, is_printing) in [(1280, false), (360, false), (718, true)] {
+    tab.resize(width, 800)
+    tab.set_printing(is_printing)
+    bottleneck = tab.bounding_box(css("#bottleneck"))
+    expect tab.bounding_box(css("#total")).y < bottleneck.y
+    expect tab.bounding_box(css("#quote > .empty-interviews")).y >= bottleneck.y + bottleneck.height
+    expect text(tab, "#bottleneck .empty-interviews") == would_see_none(196)
+    expect text(tab, "#fit .empty-interviews") == would_see_none(121)
+  }
+}
