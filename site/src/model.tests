@@ -174,3 +174,16 @@ pub fn own_setup_cents(study: Study, segment: Segment) -> Int {
 
   alone.sum(block => block.questions * study.rates.setup.units)
 }
+
+// Each segment that has responses and sees no block, with how many, and their rewards in cents.
+pub fn empty_interviews(study: Study) -> List<(Segment, Int, Int)> {
+  respondents(study)
+    .filter(((segment, _)) => blocks_seen(study, segment).is_empty())
+    .map(((segment, count)) => (segment, count, count * study.rates.minimum_reward.units))
+}
+
+// How many would see no block in the general sample, if the change moves responses there.
+pub fn moved_to_empty(before: Study, after: Study) -> Int? {
+  (was, now) = (before.groups.sum(group => group.target), after.groups.sum(group => group.target))
+  if now < was and blocks_seen(after, :general).is_empty() { after.responses - now } else { none }
+}
