@@ -31,6 +31,9 @@ The owner has settled these.
   - A quote with a price has a notice for a group exactly when that number is above its target, and the group doesn't see just the same blocks as the general sample. Notices come in the groups' order, below the total and the bottleneck, on screen and on paper.
   - A notice says what raising that one target to that number would add or save, with the other targets as they are. Its button does so, as one step for Undo, and a double click takes only one.
 - Groups are taken not to overlap, and a person fills one target.
+- A quote with a price warns of each group that sees no questions, in the groups' order, and then of the general sample if it has responses and sees none.
+  - A warning names them, and gives their responses and the total of their rewards. It's below the total and the bottleneck, on screen and on paper, and with the CSV's warnings.
+  - A suggestion, slider or fit that would move responses to a general sample that sees no questions says so above its button, with how many responses that sample would then have. So do the suggestion and the fit on paper and in the CSV. They're offered all the same, with the same figures.
 - The total has the expected pool, which often falls a little short. The reserve for being at least 95% sure is beside it, and not in it.
 - The suggestion relaxes groups together only if they tie exactly, since lowering one of those alone saves no screening.
 - A quote may have a budget, from $0.01 to $100,000,000.00, and each group a least target, from 1 to 100,000. Neither changes a total. A blank least target counts as 1, and one at or above the target holds the group where it is. It never raises a target, or stops you from typing a lower one.
@@ -94,6 +97,8 @@ A *study* is all that you enter: the title, responses, groups, blocks, rates and
 | "No fit" means that every allowed plan is over the budget. The plan that's given is the cheapest, with the largest N of equally cheap ones. The groups that it names are just that plan's bottlenecks that can't lose a response without going below their least targets. | fitting.stet |
 | A study has notices for just the groups that [the rule for notices](#the-rules) gives, in their order and with their expected numbers. One with no price has none. | notices.stet |
 | The edit that a notice's button makes sets that one target to the expected number. It changes the total by just the notice's amount, and never changes the pool or takes the price away. | notices.stet |
+| A quote's warnings of empty interviews are for just its lines of rewards whose respondents see no block, in their order. So no interview of 0 seconds is paid for without one. A study with no price has none. | empty_interviews.stet |
+| A change of targets has a warning exactly when it makes the general sample larger, and that sees no block. The warning's number is the sample's new size. | empty_interviews.stet |
 | A study has costs exactly when it has a price, with a row for each line of rewards, in order. A row has that line's rewards, and the setup of just the blocks that it sees and no other row does. | costs.stet |
 | A row's cost is its three parts added up, and no part is negative. Its cost per response is to the nearest cent, with a half going up. | costs.stet |
 | The rows' screening adds up to the cost of the one pool. With "Other setup", their setup adds up to the quote's, and their costs add up to the total. | costs.stet |
@@ -115,6 +120,7 @@ The proofs stop at those functions. What connects them to the page is **only tes
 - The fit's list of lowered groups, its reserve and its saving, and that its button opens the fit's own study as one step. Also, whether what's left is said to cover the reserve.
 - That older links and saved quotes open with the budget and the least targets blank.
 - A notice's wording and its place in the quote, and that its button is one step and ignores a double click's second half.
+- The wording and the place of the warnings of empty interviews, and that the suggestion, the slider and the fit each warn of their own targets.
 - That the table of costs is for the present targets, leaves out an "Other setup" of $0.00, comes after the quote, and isn't cut off on a phone or on paper.
 - The CSV's text: that its figures are the page's, and that no name runs as a formula. No spreadsheet program has been tried.
 - That Copy link is given the open study, and what it says if there's no link.
@@ -134,6 +140,7 @@ These are **only tested** too:
 - Relaxing a target moves those responses to the general sample. If its interview is the longer one, that can cost more, and the page says so.
 - In the picture of the crowd, each share is rounded up to whole dots. If they then don't all fit, the longest searches lose some, but each group of a priced study keeps at least one.
 - A group whose blocks differ from the general sample's but pay the same still has its notice, which says that it would add $0.00.
+- An empty interview has its warning even if the minimum reward is $0.00, since those people are still screened.
 - A blank least target counts as 1 when there's no fit too. So a bottleneck that's down to one response in the cheapest plan is named, and the page says that a blank counts as 1.
 - The budget, the least targets and the fit have a panel of their own, below the groups and apart from the suggestion. What's left or over is also below the total, with a link to the fit. Blank fields there stay off the paper.
 - The CSV also says when a least target leaves no suggestion.

@@ -4,11 +4,11 @@ import csv
 import test_tabs { BrowserTab, css }
 import ./fitting
 import ./helpers { open_study, text }
-import ./model { Draft }
+import ./model { BlockDraft, Draft, GroupDraft }
 import ./relaxing
 import ./saving
 import ./spreadsheet
-import ./study { Segment, Study, Usd }
+import ./study { Rates, Segment, Study, Usd }
 import ./words
 
 // Few blocks leave someone without one, and this budget often has a fit.
@@ -63,11 +63,19 @@ fn open_study_of(tab: BrowserTab) -> Study {
   saving.from_json(tab.stored(:unsent, "study") else "") else panic("the study is saved")
 }
 
-test "the page tells of just the empty interviews that it prices, or that a button then buys" (
-  draft: Draft,
-) with test_tabs {
+// A page is slow to test, so this tries each audience of one block, for two groups that tie.
+test "the page tells of just the empty interviews that it prices or offers" with test_tabs {
   set_time_limit(120s)
-  before = drawn_study(draft, each(0, 2))
+  group = GroupDraft { target: 100, frequency: 2, least_target: none }
+  draft = Draft {
+    groups: [group, GroupDraft { ..group, target: 50, frequency: 1 }],
+    blocks: [BlockDraft { questions: 16, kind: :rating, picked: u16(each(0..8)) }],
+    rates: Rates {},
+    unreserved: 30,
+    first_id: 9,
+  }
+
+  before = drawn_study(draft, 1)
   tab = open_study(before)
   expect tab.texts(css("#quote > .empty-interviews")) == expected_warnings(before)
   for (offer, button) in [
@@ -75,7 +83,6 @@ test "the page tells of just the empty interviews that it prices, or that a butt
     ("#trade-off", "Use this target"),
     ("#fit", "Fit to the budget"),
   ] {
-    if not tab.is_visible(button) { continue }
     said = number_in(text(tab, offer))
     tab.click(button)
     after = open_study_of(tab)

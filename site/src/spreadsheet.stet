@@ -3,6 +3,7 @@ import csv
 import ./balance
 import ./chance
 import ./costs
+import ./empty_interviews
 import ./fitting
 import ./line_items
 import ./notices
@@ -44,6 +45,7 @@ fn remarks(study: Study) -> List<Text> {
     said.push(
       "Suggestion: Relaxing {words.lowered_targets(study, suggestion.study)} would cut the pool to "
         + "{suggestion.quote.screened.with_commas()} and {words.saving(suggestion.saving)}."
+        + move_warning(study, suggestion.study)
     )
   }
 
@@ -112,6 +114,7 @@ fn budget(study: Study, total: Usd, reserve: Usd) -> List<Text> {
         "Fit for this budget: The pool would be {plan.quote.screened.with_commas()}, the total "
           + "{words.money(plan.quote.total)} and the reserve {words.money(plan.reserve())}. "
           + "That would {words.saving(total - plan.quote.total)}."
+          + move_warning(study, plan.study)
       )
 
       for cut in plan.cuts(study) {
@@ -127,6 +130,12 @@ fn budget(study: Study, total: Usd, reserve: Usd) -> List<Text> {
   said
 }
 
+// The last sentence of a row that offers other targets, if it needs one.
+fn move_warning(study: Study, offered: Study) -> Text {
+  responses = empty_interviews.after_move(study, offered) else return ""
+  " {words.moved_to_empty(responses)}"
+}
+
 fn warnings(study: Study) -> List<Text> {
   var said = List<Text>()
   if screening.must_overlap(study) {
@@ -140,6 +149,10 @@ fn warnings(study: Study) -> List<Text> {
     if quote.is_unseen(study, block) {
       said.push("Warning: Nobody sees the block “{block.label()}”, but you still pay to set it up.")
     }
+  }
+
+  for line in empty_interviews.of(study) {
+    said.push("Warning: {words.empty_interviews(study, line)}")
   }
 
   said

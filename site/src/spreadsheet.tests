@@ -137,21 +137,23 @@ fn with_every_remark(name: Str) -> Study {
   }
 }
 
-test "the warnings are of frequencies over 100%, and of each block that nobody sees" {
+test "the warnings are of frequencies over 100%, each block that nobody sees, and empty interviews" {
   expect below_total(with_every_remark("Pets")).filter(row => row.starts_with("Warning")) == [
     "Warning: The groups’ frequencies add up to over 100%, so some people are in several groups. "
       + "Each person fills only one target, so you may have to screen more than this quote says.",
     "Warning: Nobody sees the block “Pets”, but you still pay to set it up.",
     "Warning: Nobody sees the block “Block 3”, but you still pay to set it up.",
+    "Warning: The 100 responses from Pets see no questions, and are paid $100.00 in all.",
+    "Warning: The 800 responses from the general sample see no questions, and are paid $800.00 in all.",
   ]
 }
 
 test "no title or name runs as a formula, wherever a spreadsheet splits the cells" {
-  // Nine rows have the name: two rewards, the title, the bottleneck, the suggestion or why there's
-  // none, a notice, a block and two costs. Two more are the least target, and the fit or why
-  // there's none.
+  // Ten rows have the name: two rewards, the title, the bottleneck, the suggestion or why there's
+  // none, a notice, a block, an empty interview and two costs. Two more are the least target, and
+  // the fit or why there's none.
   (budget, least, named): (Budget?, Headcount?, Int) =
-    each((none, none, 9), (3000, 10, 11), (3000, 100, 11))
+    each((none, none, 10), (3000, 10, 12), (3000, 100, 12))
   for before in ["", " ", "\t", "\r", "a\n", "a,", "a;", `a",`] {
     for sign in ["=", "+", "-", "@"] {
       name = "{before}{sign}SUM(A1)"

@@ -3,6 +3,7 @@ import ./balance { Balance }
 import ./chance
 import ./fitting { Plan }
 import ./notices { Notice }
+import ./quote { RewardLine }
 import ./study { Frequency, Group, Study, Usd }
 
 pub const untitled = "Untitled survey"
@@ -109,6 +110,21 @@ pub fn notice(notice: Notice) -> Text {
   "About {expected} are expected to respond, but only the target of "
     + "{notice.group.target.with_commas()} is priced for this group’s interview. "
     + "Raising just this target to {expected} would {effect}."
+}
+
+// The warning for a line of rewards whose respondents see no questions.
+pub fn empty_interviews(study: Study, line: RewardLine) -> Text {
+  who = if line.segment == :general { "the general sample" } else { study.label_of(line.segment) }
+  subject = "The {line.respondents.with_noun("response")} from {who}"
+  if line.respondents == 1 {
+    "{subject} sees no questions, and is paid {money(line.amount())}."
+  } else {
+    "{subject} see no questions, and are paid {money(line.amount())} in all."
+  }
+}
+
+pub fn moved_to_empty(responses: Int) -> Text {
+  "In the general sample, {responses.with_noun("response")} would then see no questions."
 }
 
 expect money(1234.5) == "$1,234.50" and money(-0.05) == "−$0.05"

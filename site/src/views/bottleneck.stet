@@ -3,6 +3,7 @@ import ../current
 import ../relaxing { WhatIf }
 import ../study { Headcount }
 import ../words
+import ./empty_warnings { MoveWarning }
 
 pub view Bottleneck() {
   live held = relaxing.held_bottlenecks(current.study)
@@ -39,6 +40,7 @@ view Suggestion(target: Headcount, suggestion: WhatIf) {
     <strong>{words.saving(suggestion.saving)}</strong>
     "."
   </p>
+  <MoveWarning offered={suggestion.study}/>
   <div class="row screen-only">
     // The second click of a double click would take the next suggestion, unread.
     <button class="primary" on.click={if event.click_count < 2 { current.relax(target) }}>

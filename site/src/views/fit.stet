@@ -4,6 +4,7 @@ import ../current
 import ../fitting { Plan }
 import ../quote { Quote }
 import ../words
+import ./empty_warnings { MoveWarning }
 
 pub view Fit() {
   if current.budget_outcome is some(outcome) and current.priced is some(priced) {
@@ -37,6 +38,7 @@ view Offer(plan: Plan, before: Quote) {
     <div><dt>"New reserve"</dt><dd>{words.money(plan.reserve())}</dd></div>
     <div><dt>"Saving"</dt><dd>{words.money(before.total - plan.quote.total)}</dd></div>
   </dl>
+  <MoveWarning offered={plan.study}/>
 
   // The second click of a double click would take a fit that has just moved here, unread.
   <button

@@ -7,6 +7,7 @@ import ../quote { Quote }
 import ../words
 import ./bottleneck { Bottleneck }
 import ./budget { Standing }
+import ./empty_warnings { EmptyWarnings }
 import ./fit { FitLink }
 import ./name_field { NameField }
 import ./notice_list { NoticeList }
@@ -30,6 +31,7 @@ pub view Receipt() {
       <Total priced={priced}/>
       <Standing><FitLink/></Standing>
       <Bottleneck/>
+      <EmptyWarnings/>
       <Reserve/>
       <NoticeList/>
       <small class="screen-only"><a href="#costs">"See what each group costs"</a></small>

@@ -5,6 +5,7 @@ import ../relaxing { Lever, WhatIf }
 import ../screening
 import ../study { Headcount, Study }
 import ../words
+import ./empty_warnings { MoveWarning }
 import ./price_curve { PriceCurve }
 
 pub view TradeOff() {
@@ -53,6 +54,7 @@ view Explorer(lever: Lever, priced: Quote) {
       </div>
       <div class="outcome">
         <Outcome lever={lever} target={@target} before={priced} tried={tried}/>
+        <MoveWarning offered={tried.study}/>
         <button disabled={@target == lever.group.target} on.click={current.relax(@target)}>
           "Use this target"
         </button>
