@@ -7,10 +7,6 @@ A page that prices a survey's questions and respondent groups together, and show
     stet test           # runs the tests
     stet release        # writes the site to site/dist
 
-## An open question
-
-**How should clients share the screening?** The ticket for the table of costs asks for "the cost of screening to find those respondents", and none of its cases has two rows that pay for screening. Charging each row for a search of its own would bill $12,360.00 for the example's pool of $6,400.00, and SPEC.md says that a person is never charged once per group. So the pool is divided, as [How a cost is worked out](#how-a-cost-is-worked-out) says. The owner hasn't settled that way of dividing it.
-
 ## Using it
 
 The page opens on an example, whose frequencies and rates are made up. **New** has a blank survey.
@@ -48,9 +44,11 @@ The owner has settled these.
 - A quote with a price has a table of costs, for the present targets. One with no price has none.
   - It has a row for each group, in their order, and then one for the general sample if that has any responses.
   - A row has its screening, its rewards as in the itemized quote, and the setup of any block that it alone sees. None is negative, and its cost is their sum. Its cost per response is to the nearest cent, with a half going up.
+  - Clients share the screening as [How a cost is worked out](#how-a-cost-is-worked-out) says, and an empty general sample doesn't count as seeing a block.
   - A last row, "Other setup", has the setup of the remaining blocks, unless that's $0.00.
   - The table doesn't push the total or the bottleneck down the page. It's on paper too, with how a cost is worked out.
 - The CSV is the whole quote. Below its lines and total, it has the title, the responses, the bottleneck and the suggestion, the reserve, the budget and the fit, the least targets, the notices, the warnings, the footer's two assumptions and the costs. Those rows put nothing in the columns of figures, and no title or name can run as a formula.
+- A link, the CSV and the paper all show every client's costs, the budget and the least targets.
 - Every link that Copy link gives opens as the same quote. A link whose code has over 64,000 characters is refused, so if a quote is too large for one, Copy link says so and leaves the clipboard alone.
 - A frequency goes in steps of 0.01%, and the browser keeps one quote.
 
