@@ -1,4 +1,4 @@
-import test_tabs { BrowserTab, css, open_tab }
+import test_tabs { BrowserTab, css, open_blank_tab, open_tab }
 import ./saving
 import ./study { Block, Group, Groups, Headcount, Percent, Study }
 
@@ -56,6 +56,15 @@ pub fn enter(tab: BrowserTab, label: Str, typed: Str) {
 }
 
 pub fn open_study(study: Study) -> BrowserTab { open_tab("/#study={saving.to_link_code(study)}") }
+
+// Opens the example.
+pub fn open_on_touch_screen(width: Int) -> BrowserTab {
+  tab = open_blank_tab()
+  tab.add_touch_screen()
+  tab.resize(width, 800)
+  tab.visit("/")
+  tab
+}
 
 pub fn copied_link(tab: BrowserTab) -> Text {
   link = tab.copied() else panic("a link was copied")
