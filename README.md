@@ -4,7 +4,7 @@ A page that prices a survey's questions and respondent groups together, and show
 
     stet run --watch    # serves the page, and needs Node 22.15 or later
     stet prove          # proves the claims
-    stet test           # runs the tests
+    stet test           # runs the tests, and with --scripts those in test/ too
     stet release        # writes the site to site/dist
 
 ## Using it
@@ -50,6 +50,7 @@ The owner has settled these.
 - The CSV is the whole quote. Below its lines and total, it has the title, the responses, the bottleneck and the suggestion, the reserve, the budget and the fit, the least targets, the notices, the warnings, the footer's two assumptions and the costs. Those rows put nothing in the columns of figures, and no title or name can run as a formula.
 - A link, the CSV and the paper all show every client's costs, the budget and the least targets.
 - Every link that Copy link gives opens as the same quote. A link whose code has over 64,000 characters is refused, so if a quote is too large for one, Copy link says so and leaves the clipboard alone.
+- Every allowed figure shows whole in its field, and so do a question's seconds, with touch or a mouse, from 320 pixels up and on paper.
 - A frequency goes in steps of 0.01%, and the browser keeps one quote.
 
 ## How a cost is worked out
@@ -129,6 +130,7 @@ These are **only tested** too:
 - On generated studies, against the plain model in model.tests: what each block adds to the total, the headline's figures, and the comparison with separate searches.
 - On generated studies: the reserve, against a plain binomial sum; that relaxing costs more only if the general sample has a longer interview; and that every group of a priced study is in the crowd.
 - On examples: the margin of error, and Undo.
+- From 320 to 1,920 pixels and on paper, with a mouse and with Chromium's emulation of touch, in two fonts: that the widest figures show whole in their fields.
 - On paper, at A4's width: that no name or figure is cut off outside the timelines. Page breaks aren't tested.
 
 ## Where the brief was silent

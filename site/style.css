@@ -7,6 +7,15 @@
   --radius: 8px;
   --paper: light-dark(#f7f3ec, #171513);
   --bar-height: 3.5rem;
+
+  /* A field has room for its widest figure. Text is larger on a touch screen, so these follow it. */
+  --headcount-width: max(5.5rem, 7ch + 1.6em);
+  --frequency-width: max(5.5rem, 5ch + 3.3em);
+  --questions-width: calc(3ch + 7.75em);
+  --rate-width: max(9rem, 7ch + 3em);
+  --budget-width: max(11rem, 14ch + 3em);
+  --icon-button-width: 2.75em;
+
   scroll-padding-top: calc(var(--bar-height) + 1rem);
 }
 

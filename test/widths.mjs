@@ -18,8 +18,8 @@ const widest = {
 const range = (from, to, step) => Array.from({ length: (to - from) / step + 1 }, (_, i) => from + i * step);
 const screens = [...range(320, 800, 8), ...range(832, 1408, 32), 1920];
 
-// A4 and Letter, upright and in landscape, less their margins.
-const papers = [718, 740, 980, 1047];
+// A5, and then A4 and Letter, upright and in landscape, less their margins.
+const papers = [484, 718, 740, 980, 1047];
 
 // The page's own font, and one that's wider than any phone's.
 const fonts = ["", "Verdana, 'DejaVu Sans'"];
@@ -37,8 +37,10 @@ function cutOffFields() {
     const text = probe.textContent = field.selectedOptions?.[0].text ?? field.value;
     const needed = probe.getBoundingClientRect().width;
     probe.remove();
-    const room = field.clientWidth - parseFloat(style.paddingLeft) - parseFloat(style.paddingRight);
-    const isOnPage = field.getBoundingClientRect().right <= document.documentElement.clientWidth;
+    const box = field.getBoundingClientRect();
+    const room = ["paddingLeft", "paddingRight", "borderLeftWidth", "borderRightWidth"]
+      .reduce((left, edge) => left - parseFloat(style[edge]), box.width);
+    const isOnPage = box.right <= document.documentElement.clientWidth;
     return needed <= room && isOnPage ? [] : [`"${text}" is cut off`];
   });
 }

@@ -1,15 +1,15 @@
 ul { margin: 0; padding: 0; border-top: 1px solid var(--border); list-style: none; outline: none }
-li { margin: 0; padding-block: 0.7rem 0.85rem; border-bottom: 1px solid var(--border) }
+li { margin: 0; padding-block: 0.7rem 0.85rem; border-bottom: 1px solid var(--border); container-type: inline-size }
 
 .fields {
   display: grid;
-  grid-template-columns: minmax(0, 1fr) 8.5rem 12rem 7rem 2.25rem;
+  grid-template-columns: minmax(0, 1fr) var(--questions-width) max-content 7rem var(--icon-button-width);
   align-items: center;
   gap: 0.35rem 0.5rem;
 }
 
 .fields :global(.title-field) { margin-inline-start: -0.5rem }
-select { width: 100%; min-width: 0 }
+select { width: 100% }
 .cost { text-align: end; line-height: 1.3; font-variant-numeric: tabular-nums }
 .cost small { display: block }
 
@@ -41,11 +41,21 @@ select { width: 100%; min-width: 0 }
   color: var(--foreground);
 }
 
-@media (width < 42rem) {
-  .fields { grid-template-columns: 8.5rem minmax(0, 1fr) 7rem 2.25rem }
+@container (width < 44em) {
+  .fields { grid-template-columns: var(--questions-width) minmax(0, 1fr) 7rem var(--icon-button-width) }
   .fields :global(:is(.title-field, .printed-name)) { grid-column: 1 / 3 }
+  .fields :global(.field) { grid-area: 2 / 1 }
   .cost { grid-area: 1 / 3 }
   .fields button { grid-area: 1 / 4 }
   select { grid-column: 2 / -1 }
-  .audience button { min-height: 2rem }
 }
+
+/* There's no room for the kind of question beside their number. */
+@container (width < 24.5em) {
+  .fields { grid-template-columns: var(--questions-width) minmax(0, 1fr) var(--icon-button-width) }
+  .fields button { grid-area: 1 / 3 }
+  .cost { grid-area: 2 / 2 / auto / -1 }
+  select { grid-column: 1 / -1 }
+}
+
+@media (width < 42rem) { .audience button { min-height: 2rem } }

@@ -1,10 +1,10 @@
-.groups { display: grid; grid-template-columns: minmax(0, 1fr); gap: 0.5rem }
+.groups { display: grid; grid-template-columns: minmax(0, 1fr); gap: 0.5rem; container-type: inline-size }
 ul { display: grid; gap: 0.7rem; margin: 0 0 0.5rem; padding: 0; list-style: none; outline: none }
 small { display: block; line-height: 1.25 }
 
 .fields {
   display: grid;
-  grid-template-columns: minmax(0, 1fr) 5.75rem 5.75rem 9rem 2.25rem;
+  grid-template-columns: minmax(0, 1fr) var(--headcount-width) var(--frequency-width) 9rem var(--icon-button-width);
   align-items: center;
   gap: 0.35rem 0.6rem;
 }
@@ -35,13 +35,20 @@ small { display: block; line-height: 1.25 }
   .bar { transition: width 250ms ease-out }
 }
 
-@media (width < 42rem) {
-  .fields { grid-template-columns: 5.5rem 5.5rem minmax(0, 1fr) 2.25rem }
+@container (width < 39em) {
+  .fields { grid-template-columns: var(--headcount-width) var(--frequency-width) minmax(0, 1fr) var(--icon-button-width) }
   .name { grid-column: 1 / 4 }
   .name:has(.whole) { grid-column: 1 / -1 }
   .fields button { grid-area: 1 / 4 }
+  .fields :global(.field) { grid-row: 2 }
   .need { grid-column: 3 / -1 }
   .headings span:first-child { display: none }
   .headings span:last-child { grid-column: 3 / -1; white-space: normal }
-  .headings { font-size: 0.65rem; letter-spacing: 0.03em }
+  .headings span { font-size: 0.65rem; letter-spacing: 0.03em }
+}
+
+/* Beside the fields, a large pool would break inside its digits. */
+@container (width < 19em) {
+  .need { grid-column: 1 / -1 }
+  .need small { display: inline-block; margin-inline-start: 0.5rem }
 }

@@ -11,11 +11,11 @@ pub view Groups() {
   live is_full = current.study.groups.size == study.max_groups
 
   <div class="groups">
-    <div class="fields eyebrow headings" aria-hidden="true">
-      <span>"Who you need"</span>
-      <span>"Responses"</span>
-      <span>"Frequency"</span>
-      <span>"Need to screen"</span>
+    <div class="fields headings" aria-hidden="true">
+      <span class="eyebrow">"Who you need"</span>
+      <span class="eyebrow">"Responses"</span>
+      <span class="eyebrow">"Frequency"</span>
+      <span class="eyebrow">"Need to screen"</span>
     </div>
     <ul aria-label="Groups" tabindex="-1">
       <WholeSample/>

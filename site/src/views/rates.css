@@ -1,6 +1,6 @@
 .rates {
   display: grid;
-  grid-template-columns: repeat(auto-fit, minmax(9rem, 1fr));
+  grid-template-columns: repeat(auto-fit, minmax(var(--rate-width), 1fr));
   align-items: start;
   gap: 1rem;
 }
