@@ -51,6 +51,7 @@ The owner has settled these.
 - A link, the CSV and the paper all show every client's costs, the budget and the least targets.
 - Every link that Copy link gives opens as the same quote. A link whose code has over 64,000 characters is refused, so if a quote is too large for one, Copy link says so and leaves the clipboard alone.
 - Every allowed figure shows whole in its field, and so do a question's seconds, with touch or a mouse, from 320 pixels up and on paper.
+- From 320 pixels up, the total is in one piece inside the top bar, the bar's buttons are in reach, and the page doesn't scroll sideways.
 - A frequency goes in steps of 0.01%, and the browser keeps one quote.
 
 ## How a cost is worked out
@@ -130,7 +131,7 @@ These are **only tested** too:
 - On generated studies, against the plain model in model.tests: what each block adds to the total, the headline's figures, and the comparison with separate searches.
 - On generated studies: the reserve, against a plain binomial sum; that relaxing costs more only if the general sample has a longer interview; and that every group of a priced study is in the crowd.
 - On examples: the margin of error, and Undo.
-- From 320 to 1,920 pixels and on paper, with a mouse and with Chromium's emulation of touch, in two fonts: that the widest figures show whole in their fields.
+- From 320 to 1,920 pixels and on paper, with a mouse and with Chromium's emulation of touch, in two fonts: that the widest figures show whole in their fields. On those screens, that the top bar holds the total and its buttons, and that the page doesn't scroll sideways.
 - On paper, at A4's width: that no name or figure is cut off outside the timelines. Page breaks aren't tested.
 
 ## Where the brief was silent
@@ -145,6 +146,7 @@ These are **only tested** too:
 - The budget, the least targets and the fit have a panel of their own, below the groups and apart from the suggestion. What's left or over is also below the total, with a link to the fit. Blank fields there stay off the paper.
 - The CSV also says when a least target leaves no suggestion.
 - The costs have a panel of their own, with a link from the quote. It follows the quote on a phone and on paper, and is below the rates on a wide screen. In the CSV, the costs and how they're worked out are the last rows.
+- Under 384 pixels, the top bar leaves out the page's name. If a total is too long to be beside the bar's buttons, they go on a second line.
 - A block that nobody sees is still charged for its setup, and is flagged.
 - A study has up to 100,000 responses, 12 groups and 40 blocks of 200 questions. A target is at least 1, and a rate is in US dollars, up to $1,000.
 

@@ -7,6 +7,9 @@ aside {
 header { display: flex; align-items: center; justify-content: space-between; gap: 1rem }
 header :global(.title-field) { margin-inline-end: -0.5rem; text-align: end }
 
+/* On the narrowest phones, a count and its price may break apart, to keep the amounts in sight. */
+@media (width < 22rem) { .product { white-space: normal; overflow-wrap: normal } }
+
 .total {
   display: flex;
   flex-wrap: wrap;

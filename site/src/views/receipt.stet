@@ -55,7 +55,7 @@ view Lines() {
     view cell(item, field) {
       match field {
         "name" => "{item.name}"
-        "quantity" => <span class="muted">
+        "quantity" => <span class="muted product">
           "{item.quantity.with_commas()} × {words.money(item.unit_price)}"
         </span>
         else => "{words.money(item.amount)}"

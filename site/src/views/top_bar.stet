@@ -18,31 +18,33 @@ pub view TopBar() {
         "No price: see why"
       }
     </a>
-    <button
-      class="ghost icon"
-      aria-label="Undo"
-      data-tip="Undo"
-      disabled={not current.can_undo}
-      on.click={current.step_back()}
-    >
-      <Icon name={icons.undo_2}/>
-    </button>
-    <button
-      class="ghost icon"
-      aria-label="Redo"
-      data-tip="Redo"
-      disabled={not current.can_redo}
-      on.click={current.step_forward()}
-    >
-      <Icon name={icons.redo_2}/>
-    </button>
-    <menus.Menu class="ghost">
-      view label() { "New" <Icon name={icons.chevron_down}/> }
-      <menus.MenuItem on.click={start_from(examples.blank)}>"A blank survey"</menus.MenuItem>
-      for example in examples.all key example.title {
-        <menus.MenuItem on.click={start_from(example)}>"Example: {example.title}"</menus.MenuItem>
-      }
-    </menus.Menu>
+    <div class="buttons">
+      <button
+        class="ghost icon"
+        aria-label="Undo"
+        data-tip="Undo"
+        disabled={not current.can_undo}
+        on.click={current.step_back()}
+      >
+        <Icon name={icons.undo_2}/>
+      </button>
+      <button
+        class="ghost icon"
+        aria-label="Redo"
+        data-tip="Redo"
+        disabled={not current.can_redo}
+        on.click={current.step_forward()}
+      >
+        <Icon name={icons.redo_2}/>
+      </button>
+      <menus.Menu class="ghost">
+        view label() { "New" <Icon name={icons.chevron_down}/> }
+        <menus.MenuItem on.click={start_from(examples.blank)}>"A blank survey"</menus.MenuItem>
+        for example in examples.all key example.title {
+          <menus.MenuItem on.click={start_from(example)}>"Example: {example.title}"</menus.MenuItem>
+        }
+      </menus.Menu>
+    </div>
   </header>
 }
 

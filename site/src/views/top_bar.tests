@@ -129,7 +129,7 @@ test "on a narrow phone, the total is in one piece inside the bar, and the butto
 
     // "Quote:" may have a line of its own, and each digit takes over 8 pixels.
     expect link.height < 40.0 and link.width > 8.0 * F64(shown.size - 1)
-    expect not tab.overflows_horizontally(css("html"))
+    expect not tab.overflows_horizontally(css("html, #quote .ledger"))
   }
 
   tab.tap("Undo")
