@@ -64,6 +64,7 @@ class Browser {
   send(method, params = {}, sessionId) {
     return new Promise((resolve, reject) => {
       const answer = ({ result, error }) => error ? reject(Error(error.message)) : resolve(result);
+      setTimeout(() => reject(Error(`Chromium didn't answer ${method}`)), 60_000).unref();
       const id = this.#calls.push(answer) - 1;
       this.#process.stdio[3].write(`${JSON.stringify({ id, method, params, sessionId })}\0`);
     });
