@@ -52,6 +52,7 @@ The owner has settled these.
 - Every link that Copy link gives opens as the same quote. A link whose code has over 64,000 characters is refused, so if a quote is too large for one, Copy link says so and leaves the clipboard alone.
 - Every allowed figure shows whole in its field, and so do a question's seconds, with touch or a mouse, from 320 pixels up and on paper.
 - From 320 pixels up, the total is in one piece inside the top bar, the bar's buttons are in reach, and the page doesn't scroll sideways.
+- On Letter or A4, either way up, the quote starts on page 1, and no page is empty.
 - A frequency goes in steps of 0.01%, and the browser keeps one quote.
 
 ## How a cost is worked out
@@ -132,7 +133,8 @@ These are **only tested** too:
 - On generated studies: the reserve, against a plain binomial sum; that relaxing costs more only if the general sample has a longer interview; and that every group of a priced study is in the crowd.
 - On examples: the margin of error, and Undo.
 - From 320 to 1,920 pixels and on paper, with a mouse and with Chromium's emulation of touch, in two fonts: that the widest figures show whole in their fields. On those screens, that the top bar holds the total and its buttons, and that the page doesn't scroll sideways.
-- On paper, at A4's width: that no name or figure is cut off outside the timelines. Page breaks aren't tested.
+- On paper, at A4's width: that no name or figure is cut off outside the timelines.
+- In Chromium's PDFs of the example and of generated surveys: that the quote starts on page 1, no page is empty, and its lines, notices and warnings are there. No printer has been tried.
 
 ## Where the brief was silent
 

@@ -110,6 +110,20 @@ html, body { background: var(--paper) }
 
 @media print {
   :root { --paper: white }
-  .panel { break-inside: avoid }
+
+  /* A panel that doesn't fit moves to the next sheet, unless it's at the very top of one. Any space
+     above it could then be all that's left on a sheet. So the space is inside the panel, around a
+     frame that's drawn by its outline, and a panel that's split has it on each of its sheets. */
+  main .panel {
+    padding: 1.75rem;
+    border: 0;
+    border-radius: calc(14px + 0.625rem);
+    outline: 1px solid var(--border);
+    outline-offset: -0.625rem;
+    break-inside: avoid;
+    box-decoration-break: clone;
+  }
+
+  .panel :is(li, .callout) { break-inside: avoid }
   .screen-only, .panel button.icon, .audience [aria-pressed="false"] { display: none !important }
 }

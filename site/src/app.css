@@ -25,4 +25,8 @@ footer { padding-inline: 0.5rem; color: var(--muted-foreground); font-size: 0.8r
   }
 }
 
-@media print { .side { order: -2 } }
+/* Nothing comes between the panels on paper, for the reason that style.css gives. */
+@media print {
+  main, .work { gap: 0; padding: 0 }
+  .side { order: -2 }
+}

@@ -1,2 +1,2 @@
-p { font-size: 0.84rem; overflow-wrap: anywhere; break-inside: avoid }
+p { font-size: 0.84rem; overflow-wrap: anywhere; break-inside: avoid; print-color-adjust: exact }
 p:not(.alert) { font-weight: 600 }

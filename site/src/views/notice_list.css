@@ -6,5 +6,4 @@
   border-radius: 0;
   background: none;
   font-size: 0.84rem;
-  break-inside: avoid;
 }

@@ -1,8 +1,6 @@
-aside {
-  gap: 0.75rem;
-  outline: none;
-  box-shadow: 0 12px 32px -18px rgb(60 35 10 / 35%);
-}
+aside { gap: 0.75rem }
+
+@media screen { aside { outline: none; box-shadow: 0 12px 32px -18px rgb(60 35 10 / 35%) } }
 
 header { display: flex; align-items: center; justify-content: space-between; gap: 1rem }
 header :global(.title-field) { margin-inline-end: -0.5rem; text-align: end }
