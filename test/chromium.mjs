@@ -116,7 +116,7 @@ class Tab {
   }
 
   async click(label) {
-    await this.run((it) => [...document.querySelectorAll("button")]
+    await this.run((it) => [...document.querySelectorAll("button, [role=menuitem]")]
       .find((button) => (button.ariaLabel ?? button.textContent) === it).click(), label);
   }
 
