@@ -1,8 +1,9 @@
 #!/usr/bin/env node
-// Opens links in a browser that has just been killed, which a page test can only imitate.
+// Opens links in a browser that has just been killed, and in two tabs at once, which
+// a page test can only imitate.
 import assert from "node:assert/strict";
 import { setTimeout as sleep } from "node:timers/promises";
-import { serveSite, withProfile } from "./chromium.mjs";
+import { linkTo, serveSite, withProfile } from "./chromium.mjs";
 
 const site = await serveSite();
 const question = "Open the shared quote?";
@@ -68,3 +69,17 @@ await withProfile(async (start) => {
   await sleep(2000);
   assert.deepEqual(await tab.texts("#total, dialog h2"), ["$6,175.08"]);
 });
+
+// Both of these may find no work of hers, and the browser keeps only one.
+for (let round = 0; round < 6; round++) {
+  await withProfile(async (start) => {
+    const browser = start();
+    const tabs = [await browser.newTab(), await browser.newTab()];
+    const links = [[100, "$140.00"], [200, "$280.00"]];
+    await Promise.all(tabs.map((tab, i) => tab.visit(linkTo(site, { responses: links[i][0] }))));
+    await sleep(1000);
+    for (const [i, tab] of tabs.entries()) {
+      if ((await tab.texts("#total"))[0] !== links[i][1]) await tab.waitFor("dialog h2", question);
+    }
+  });
+}
