@@ -49,6 +49,7 @@ The owner has settled these.
   - The table doesn't push the total or the bottleneck down the page. It's on paper too, with how a cost is worked out.
 - The CSV is the whole quote. Below its lines and total, it has the title, the responses, the bottleneck and the suggestion, the reserve, the budget and the fit, the least targets, the notices, the warnings, the footer's two assumptions and the costs. Those rows put nothing in the columns of figures, and no title or name can run as a formula.
 - A link, the CSV and the paper all show every client's costs, the budget and the least targets.
+- A link that you open is never dropped without your being asked or told.
 - Every link that Copy link gives opens as the same quote. A link whose code has over 64,000 characters is refused, so if a quote is too large for one, Copy link says so and leaves the clipboard alone.
 - Every allowed figure shows whole in its field, and so do a question's seconds, with touch or a mouse, from 320 pixels up and on paper.
 - From 320 pixels up, the total is in one piece inside the top bar, the bar's buttons are in reach, and the page doesn't scroll sideways.
@@ -125,7 +126,8 @@ The proofs stop at those functions. What connects them to the page is **only tes
 - That the table of costs is for the present targets, leaves out an "Other setup" of $0.00, comes after the quote, and isn't cut off on a phone or on paper.
 - The CSV's text: that its figures are the page's, and that no name runs as a formula. No spreadsheet program has been tried.
 - That Copy link is given the open study, and what it says if there's no link.
-- Reading typed numbers, and the browser's storage and address. That work outlasts a killed browser was tried by hand.
+- Reading typed numbers, and the browser's storage and address.
+- That a link is never dropped without a word. A script kills Chromium to test that your work comes back and the link then asks, and opens two links at once.
 
 These are **only tested** too:
 
@@ -149,12 +151,13 @@ These are **only tested** too:
 - The CSV also says when a least target leaves no suggestion.
 - The costs have a panel of their own, with a link from the quote. It follows the quote on a phone and on paper, and is below the rates on a wide screen. In the CSV, the costs and how they're worked out are the last rows.
 - Under 384 pixels, the top bar leaves out the page's name. If a total is too long to be beside the bar's buttons, they go on a second line.
+- After a crash, your work comes back a moment after the page opens, so a link may show briefly before it asks. A link also asks if one in another tab takes its place with no question. It doesn't ask again after what you do yourself in another tab. To tell these apart, the browser keeps a note of which tab saved last.
 - A block that nobody sees is still charged for its setup, and is flagged.
 - A study has up to 100,000 responses, 12 groups and 40 blocks of 200 questions. A target is at least 1, and a rate is in US dollars, up to $1,000.
 
 ## The code
 
-The files at the top of site/src are plain types and functions, apart from current.stet, which has the state, and app.stet, which lays out the page. The views are in site/src/views, with their styles and page tests.
+The files at the top of site/src are plain types and functions, apart from current.stet and last_save.stet, which have the state, and app.stet, which lays out the page. The views are in site/src/views, with their styles and page tests. The scripts in test/ drive Chromium themselves, for what a page test can't do: measure text, print to PDF and kill the browser.
 
 The search for a fit tries every distinct plan, since a smaller one can cost more. There are at most 100,000, which adds some 10 to 15 ms to a key in the largest survey, as measured by hand in Chromium.
 

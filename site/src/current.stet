@@ -6,6 +6,7 @@ import ./chance
 import ./changes { Change }
 import ./examples
 import ./fitting
+import ./last_save
 import ./quote
 import ./relaxing
 import ./saving
@@ -17,6 +18,9 @@ var history = History<Study>.new()
 // The study as it was before the typing that's under way, all of which is one step to undo.
 var before_typing: Study? = none
 
+// How often another tab, or the browser after a crash, has changed the study.
+pub var outside_changes = 0
+
 // Earlier versions of the page kept the study here. It's only read, until the first save below.
 live saved_by_old_version = storage.slot("study", examples.voters, from_text: saving.from_json)
 
@@ -26,7 +30,7 @@ live saved = storage.slot(
   @saved_by_old_version.value,
   from_text: saving.from_json,
   area: :unsent,
-  on.outside_change: forget_history(),
+  on.outside_change: hear_outside_change(),
 )
 
 live has_typed = @before_typing is some(before) and before != @study
@@ -65,6 +69,7 @@ tested claim saving.has_sound_ids(@study)
 // Makes a change that's part of some typing, which `end_step` finishes.
 pub fn type_in(change: Change) {
   if @before_typing is none { @before_typing = @study }
+  last_save.mark()
   @saved.change(it => changes.apply(edit it, change))
 }
 
@@ -92,11 +97,18 @@ pub fn would_lose_work(next: Study) -> Bool {
 }
 
 // Opens another study in place of this one. A claim in app.stet says when that's allowed.
-pub fn replace(take next: Study) { set_as_step(next) }
+pub fn replace(take next: Study, is_unasked_link: Bool = false) {
+  set_as_step(next, is_unasked_link: is_unasked_link)
+}
 
-fn set_as_step(take next: Study) {
+fn set_as_step(take next: Study, is_unasked_link: Bool = false) {
   end_step()
   if next != @study { @history.record(@study) }
+  save(next, is_unasked_link: is_unasked_link)
+}
+
+fn save(take next: Study, is_unasked_link: Bool = false) {
+  last_save.mark(is_unasked_link: is_unasked_link)
   @saved.set(next)
 }
 
@@ -106,17 +118,19 @@ pub fn step_back() {
   end_step()
   if has_idle_entry { return }
   var earlier = copy @study
-  if @history.undo(edit earlier) { @saved.set(earlier) }
+  if @history.undo(edit earlier) { save(earlier) }
 }
 
 pub fn step_forward() {
   end_step()
   var later = copy @study
-  if @history.redo(edit later) { @saved.set(later) }
+  if @history.redo(edit later) { save(later) }
 }
 
-// Another tab has changed the study, and Undo here would erase its work.
-fn forget_history() {
+fn hear_outside_change() {
+  @outside_changes += 1
+
+  // Undo here would erase the work that has just come.
   @history.clear()
   @before_typing = none
 }

@@ -29,6 +29,7 @@ test "after a crash, a link ends up open, and asks first if that replaces her wo
   if tab.is_visible(question) { tab.click("Open it") }
   if each(false, true) { tab.type("Survey title", "!") }
 
+  tab.set_frame_rate(1)
   wait(1m)
   tab.store(:unsent, "study", json.encode(restored))
   expect tab.is_visible(question) == is_work

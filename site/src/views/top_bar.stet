@@ -48,7 +48,7 @@ pub view TopBar() {
   </header>
 }
 
-action start_from(study: Study) {
+pub action start_from(study: Study) {
   restart if running
 
   if study == current.study { return }
