@@ -1,5 +1,13 @@
-ul { margin: 0; padding: 0; border-top: 1px solid var(--border); list-style: none; outline: none }
-li { margin: 0; padding-block: 0.7rem 0.85rem; border-bottom: 1px solid var(--border); container-type: inline-size }
+ul {
+  margin: 0;
+  padding: 0;
+  border-top: 1px solid var(--border);
+  list-style: none;
+  outline: none;
+  container-type: inline-size;
+}
+
+li { margin: 0; padding-block: 0.7rem 0.85rem; border-bottom: 1px solid var(--border) }
 
 .fields {
   display: grid;
