@@ -13,7 +13,7 @@ The page opens on an example, whose frequencies and rates are made up. **New** h
 
 1. Say how many responses you want, and add groups with a target and an expected frequency. The dots and bars show how far into the crowd each search goes.
 2. Add question blocks, and pick who sees each. Every group gets its own interview length and reward.
-3. Read the quote. It names the bottleneck, and what relaxing it would save. A slider tries other targets, and shows what they do to the margin of error. A notice says if more of a group will answer than were priced for its interview.
+3. Read the quote. It names the bottleneck, and what relaxing it would save. A slider tries other targets, and shows what they do to the margin of error. A notice says if more of a group will answer than were priced for its interview, and a warning if you'd pay for responses that see no questions.
 4. Enter a budget to see what's left. If the quote is over, **Fit to the budget** lowers the targets to what it buys. Give a group a least target to keep it from being cut too far.
 5. If clients share the survey, **What each group costs** has each one's bill.
 6. Copy a link, download the quote as CSV, or print. Your work is kept in the browser, and changes can be undone until you reload or edit in another tab. The browser keeps one quote, so **New** and a link both ask before they replace yours.

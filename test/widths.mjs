@@ -47,7 +47,7 @@ const screens = [...range(320, 800, 8), ...range(832, 1408, 32), 1920];
 // A5, and then A4 and Letter, upright and in landscape, less their margins.
 const papers = [484, 718, 740, 980, 1047];
 
-// The page's own font, and one that's wider than any phone's.
+// The page's own font, and a wider one that stands in for other devices'.
 const fonts = ["", "Verdana, 'DejaVu Sans'"];
 
 // These two run in the page. This one lists each field whose text is wider than the room for it.
