@@ -155,6 +155,11 @@ These are **only tested** too:
 - A block that nobody sees is still charged for its setup, and is flagged.
 - A study has up to 100,000 responses, 12 groups and 40 blocks of 200 questions. A target is at least 1, and a rate is in US dollars, up to $1,000.
 
+## Limits
+
+- A notice's button can move responses to a group that sees no questions. The notice doesn't say so, and only that group's own warning shows.
+- Amounts in the billions scroll inside the itemized table on a phone, and the largest are wider than A5 paper.
+
 ## The code
 
 The files at the top of site/src are plain types and functions, apart from current.stet and last_save.stet, which have the state, and app.stet, which lays out the page. The views are in site/src/views, with their styles and page tests. The scripts in test/ drive Chromium themselves, for what a page test can't do: measure text, print to PDF and kill the browser.
