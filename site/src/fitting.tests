@@ -1,10 +1,8 @@
 import ./examples { voters }
-import ./helpers { plain_survey, renters_survey, twelve_rare_groups }
+import ./helpers { plain_survey, renters_survey, targets, twelve_rare_groups }
 import ./model { Draft }
 import ./study { Block, Percent, Rates, Segment }
 import ./words
-
-fn targets(study: Study) -> List<Int> { study.groups.map(group => Int(group.target)) }
 
 // The fit's targets, pool and total.
 fn fit(study: Study, budget: Budget) -> (List<Int>, Int, Usd)? {

@@ -1,3 +1,4 @@
+import csv
 import test_tabs { BrowserTab, css, open_blank_tab, open_tab }
 import ./saving
 import ./study { Block, Group, Groups, Headcount, Percent, Study }
@@ -44,6 +45,8 @@ pub fn twelve_rare_groups() -> Study {
   }))
 }
 
+pub fn targets(study: Study) -> List<Int> { study.groups.map(group => Int(group.target)) }
+
 // All the text of the elements that match, or "" if there are none.
 pub fn text(tab: BrowserTab, selector: Str) -> Text { tab.texts(css(selector)).join(" | ") }
 
@@ -55,7 +58,20 @@ pub fn enter(tab: BrowserTab, label: Str, typed: Str) {
   tab.press("tab")
 }
 
-pub fn open_study(study: Study) -> BrowserTab { open_tab("/#study={saving.to_link_code(study)}") }
+// The prefix is written out, since links that have been sent must go on opening.
+pub fn link_with(code: Str) -> Text { "/#study={code}" }
+
+pub fn link_to(study: Study) -> Text { link_with(saving.to_link_code(study)) }
+
+pub fn open_study(study: Study) -> BrowserTab { open_tab(link_to(study)) }
+
+// A4's width in pixels, less its margins.
+pub const paper_width = 718
+
+pub fn show_on_paper(tab: BrowserTab) {
+  tab.resize(paper_width, 1000)
+  tab.set_printing(true)
+}
 
 // Opens the example.
 pub fn open_on_touch_screen(width: Int) -> BrowserTab {
@@ -70,4 +86,16 @@ pub fn copied_link(tab: BrowserTab) -> Text {
   link = tab.copied() else panic("a link was copied")
   (_, fragment) = link.cut('#')
   "/#{fragment else ""}"
+}
+
+// Downloads the CSV as it is now, and returns its rows.
+pub fn download_sheet(tab: BrowserTab) -> List<List<Text>> {
+  earlier = tab.downloads().size
+  tab.click("Download CSV")
+  csv.rows(tab.downloads()[earlier].text(), ',')
+}
+
+// What follows the label, in each of the sheet's rows that starts with it.
+pub fn labeled(sheet: [List<Text>], label: Str) -> List<Text> {
+  sheet.filter_map(row => Text(try row[0].strip_prefix(label)))
 }

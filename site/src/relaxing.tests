@@ -1,12 +1,11 @@
 import ./examples { voters }
+import ./helpers { targets }
 import ./model { Draft }
 import ./study { Percent }
 
 fn tried(study: Study, target: Headcount) -> WhatIf {
   what_if(study, lever(study) else panic("there's a lever"), target) else panic("it has a price")
 }
-
-fn targets(study: Study) -> List<Int> { study.groups.map(group => Int(group.target)) }
 
 test "the suggestion stops where the next group takes over" {
   expect lever(voters) == Lever { group: voters.groups[2], floor: 8000, suggested: 60 }

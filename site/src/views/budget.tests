@@ -1,6 +1,6 @@
 import codec
 import test_tabs { css, open_tab }
-import ../helpers { enter, text, total }
+import ../helpers { enter, link_with, text, total }
 
 with test_tabs
 
@@ -62,7 +62,7 @@ test "a quote that was saved or linked before there were budgets opens with both
     tab.store(:unsent, "study", older)
     tab.reload()
   } else {
-    tab.visit("/#study={codec.base64_url(older)}")
+    tab.visit(link_with(codec.base64_url(older)))
   }
 
   expect total(tab) == "$5,000.00"

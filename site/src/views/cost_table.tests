@@ -1,7 +1,8 @@
 import test_tabs { BrowserTab, css, open_tab }
 import ../examples { voters }
-import ../helpers { enter, open_study, plain_survey, text, total }
-import ../saving
+import ../helpers {
+  enter, link_to, open_study, paper_width, plain_survey, show_on_paper, text, total,
+}
 import ../study { Block, Group, Rates, Study }
 
 with test_tabs
@@ -42,7 +43,7 @@ test "an empty general sample has no row, and its block is other setup unless th
     audience: :only([:general]),
   })
 
-  tab = open_tab("/#study={saving.to_link_code(study)}", browser: "second")
+  tab = open_tab(link_to(study), browser: "second")
   expect rows(tab) == [nurses, "Other setup |  |  | $60.00 | $60.00 | "]
   expect total(tab) == "$4,492.00"
   enter(tab, "Question setup", "0")
@@ -115,8 +116,7 @@ test "a quote with no price has no table" {
 test "the paper has the costs and how they're worked out, right after the quote" {
   set_time_limit(120s)
   tab = open_study(Study { ..voters, rates: Rates { screening: 0 } })
-  tab.resize(718, 1000)
-  tab.set_printing(true)
+  show_on_paper(tab)
   expect rows(tab) == with_free_screening and tab.is_visible(words.how_costs_are_worked_out)
   top = tab.bounding_box(css("#costs")).y
   expect tab.bounding_box(css("#bottleneck")).y < top < tab.bounding_box(css("#headline")).y
@@ -159,7 +159,7 @@ test "the largest study's costs are right to the cent, and aren't cut off on a p
     and rows(tab)[0].ends_with(
       "$999,889,989,000.00 | $13,331,867,333.26 | $8,000,000.00 | $1,013,229,856,333.26 | $10,133,413.24"
     )
-  for (width, is_printing) in [(360, false), (718, true)] {
+  for (width, is_printing) in [(360, false), (paper_width, true)] {
     tab.resize(width, 800)
     tab.set_printing(is_printing)
     for part in ["html", "#costs", "#costs .ledger", "#costs td"] {

@@ -1,6 +1,7 @@
-import csv
 import test_tabs { BrowserTab, css, open_tab }
-import ../helpers { enter, open_study, plain_survey, text, total }
+import ../helpers {
+  download_sheet, enter, labeled, open_study, paper_width, plain_survey, text, total,
+}
 import ../study { Group, Headcount, Segment, Study }
 
 with test_tabs
@@ -15,13 +16,6 @@ fn nurses_survey(responses: Headcount, nurses: Headcount, audience: Segment) -> 
 
 fn warnings(tab: BrowserTab) -> List<Text> { tab.texts(css("#quote > .empty-interviews")) }
 
-// What follows the label, in each row that starts with it in a sheet that's downloaded now.
-fn in_sheet(tab: BrowserTab, label: Str) -> List<Text> {
-  tab.click("Download CSV")
-  file = tab.downloads().last() else panic("a sheet was downloaded")
-  csv.rows(file.text(), ',').filter_map(row => Text(try row[0].strip_prefix(label)))
-}
-
 fn would_see_none(responses: Int) -> Text {
   "In the general sample, {responses} responses would then see no questions."
 }
@@ -31,7 +25,7 @@ test "the suggestion, the slider and the fit say how many responses would see no
   suggestion = "Relaxing Nurses from 200 to 4 would cut the pool to 200 and save $3,959.20."
   expect total(tab) == "$4,432.00" and warnings(tab).is_empty()
   expect text(tab, "#bottleneck p") == "{suggestion} | {would_see_none(196)}"
-  expect in_sheet(tab, "Suggestion: ") == ["{suggestion} {would_see_none(196)}"]
+  expect labeled(download_sheet(tab), "Suggestion: ") == ["{suggestion} {would_see_none(196)}"]
 
   tab.type("Target to try", "100")
   expect text(tab, "#saving") == "$2,020.00"
@@ -46,7 +40,8 @@ test "the suggestion, the slider and the fit say how many responses would see no
   expect text(tab, "#fit td").starts_with("Nurses | 200 → 79 | ")
   expect tab.texts(css("#fit dd"))[1] == "$1,987.80"
   expect text(tab, "#fit .empty-interviews") == would_see_none(121)
-  expect in_sheet(tab, "Fit for this budget: ")[0].ends_with("$2,444.20. {would_see_none(121)}")
+  expect labeled(download_sheet(tab), "Fit for this budget: ")[0]
+    .ends_with("$2,444.20. {would_see_none(121)}")
 }
 
 test "once the suggestion is taken, the quote warns until the block is shown to everyone" {
@@ -55,10 +50,12 @@ test "once the suggestion is taken, the quote warns until the block is shown to 
   said: List<Text> = [
     "The 196 responses from the general sample see no questions, and are paid $196.00 in all.",
   ]
-  expect total(tab) == "$472.80" and warnings(tab) == said and in_sheet(tab, "Warning: ") == said
+  expect total(tab) == "$472.80"
+    and warnings(tab) == said
+    and labeled(download_sheet(tab), "Warning: ") == said
   tab.click("Everyone sees Core")
   expect total(tab) == "$512.00" and warnings(tab).is_empty()
-  expect in_sheet(tab, "Warning: ").is_empty()
+  expect labeled(download_sheet(tab), "Warning: ").is_empty()
 }
 
 test "a group that sees no questions has a warning while there's a price" {
@@ -89,7 +86,7 @@ test "the example has no warning, and a blank survey has one until it has a bloc
 test "a warning is below the total and the bottleneck, and is printed, as the offers' are" {
   set_time_limit(120s)
   tab = open_study(Study { ..nurses_survey(200, 100, :group(0)), budget: 2000 })
-  for (width, is_printing) in [(1280, false), (360, false), (718, true)] {
+  for (width, is_printing) in [(1280, false), (360, false), (paper_width, true)] {
     tab.resize(width, 800)
     tab.set_printing(is_printing)
     bottleneck = tab.bounding_box(css("#bottleneck"))

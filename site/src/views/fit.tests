@@ -2,7 +2,8 @@ import json
 import test_tabs { BrowserTab, css, open_tab }
 import ../examples { voters }
 import ../helpers {
-  copied_link, enter, open_study, plain_survey, renters_survey, text, total, twelve_rare_groups,
+  copied_link, enter, open_study, paper_width, plain_survey, renters_survey, text, total,
+  twelve_rare_groups,
 }
 import ../study { Group, Study }
 
@@ -116,7 +117,7 @@ test "twelve cuts aren't cut off on a phone or on paper, or put between the tota
   study.groups[0].name = "W".repeat(60)
   study.groups[1].least_target = 400
   tab = open_study(study)
-  for (width, is_printing) in [(1280, false), (360, false), (718, true)] {
+  for (width, is_printing) in [(1280, false), (360, false), (paper_width, true)] {
     tab.resize(width, 800)
     tab.set_printing(is_printing)
     expect cuts(tab).size == 12 and cuts(tab)[11] == "Zone 12 | 8,000 → 2,639 | ±1.1% → ±1.9%"

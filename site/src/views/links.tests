@@ -2,8 +2,7 @@
 import json
 import test_tabs { BrowserTab, open_tab, wait }
 import ../examples { blank, voters }
-import ../helpers { enter, total, womens_survey }
-import ../saving
+import ../helpers { enter, link_to, total, womens_survey }
 import ../study { Study }
 
 with test_tabs
@@ -11,8 +10,6 @@ with test_tabs
 const question = "Open the shared quote?"
 const her_work = Study { ..voters, responses: 2500 }
 const clinics = examples.all[1]
-
-fn link_to(study: Study) -> Text { "/#study={saving.to_link_code(study)}" }
 
 fn holds(tab: BrowserTab, study: Study) -> Bool {
   tab.stored(:unsent, "study") == json.encode(study)

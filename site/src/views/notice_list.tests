@@ -1,5 +1,5 @@
 import test_tabs { css }
-import ../helpers { enter, open_study, text, total, womens_survey }
+import ../helpers { enter, open_study, paper_width, text, total, womens_survey }
 import ../study { Audience, Block, Group, Rates, Study }
 
 with test_tabs
@@ -72,7 +72,7 @@ test "notices come in the groups' order, and a double click takes only one" {
 test "a dozen notices leave the total and the bottleneck together above them, and are printed" {
   set_time_limit(120s)
   tab = open_study(with_notices(12))
-  for (width, is_printing) in [(1280, false), (360, false), (718, true)] {
+  for (width, is_printing) in [(1280, false), (360, false), (paper_width, true)] {
     tab.resize(width, 800)
     tab.set_printing(is_printing)
     top = tab.bounding_box(css("#total")).y
@@ -102,7 +102,7 @@ test "the largest study's notices are right to the cent, and aren't cut off on a
   tab = open_study(largest)
   said = tab.texts(css(".notice p"))
   expect said.count(it => it.ends_with("to 99,989 would save $13,331,733,999.92.")) == 12
-  for (width, is_printing) in [(360, false), (718, true)] {
+  for (width, is_printing) in [(360, false), (paper_width, true)] {
     tab.resize(width, 800)
     tab.set_printing(is_printing)
     expect not tab.overflows_horizontally(css(".notice"))

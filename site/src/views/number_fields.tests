@@ -1,5 +1,5 @@
 import test_tabs { css }
-import ../helpers { enter, open_on_touch_screen, total }
+import ../helpers { enter, open_on_touch_screen, show_on_paper, total }
 
 with test_tabs
 
@@ -14,8 +14,7 @@ test "on a touch screen and on its paper, figures show whole in their fields" {
   enter(tab, "Screening", "1,000.00")
   enter(tab, "Budget", "100,000,000.00")
   for is_printing in [false, true] {
-    if is_printing { tab.resize(718, 1000) }
-    tab.set_printing(is_printing)
+    if is_printing { show_on_paper(tab) }
     expect not tab.overflows_horizontally(css(".field input"))
   }
 }

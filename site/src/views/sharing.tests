@@ -1,7 +1,8 @@
-import csv
 import json
 import test_tabs { css, open_tab }
-import ../helpers { copied_link, enter, total }
+import ../helpers {
+  copied_link, download_sheet, enter, labeled, link_with, open_study, show_on_paper, total,
+}
 import ../study { Block, Group, Rates, Study }
 import ../words
 
@@ -49,7 +50,7 @@ fn longest_link() -> Text {
   study.groups[0].name = "x".repeat(48_000 - json.encode(study).size)
   code = saving.to_link_code(study)
   expect code.size == 64_000
-  "/#study={code}"
+  link_with(code)
 }
 
 test "a quote that has outgrown a link isn't copied, until Undo makes it fit again" {
@@ -72,9 +73,7 @@ test "a quote that has outgrown a link isn't copied, until Undo makes it fit aga
 }
 
 test "the spreadsheet has the quote's lines, and then the rest of it" {
-  tab = open_tab("/")
-  tab.click("Download CSV")
-  expect csv.rows(tab.downloads()[0].text(), ',').map(row => row.join(" | ")) == [
+  expect download_sheet(open_tab("/")).map(row => row.join(" | ")) == [
     "Item | Count | Price (USD) | Amount (USD)",
     "Screening, one shared pool | 16000 | 0.40 | 6400.00",
     "Rewards: First-time voters | 200 | 1.50 | 300.00",
@@ -108,15 +107,10 @@ test "the spreadsheet has the quote's lines, and then the rest of it" {
   ]
 }
 
-// What follows the label, in each of the sheet's rows that starts with it.
-fn labeled(rows: [List<Text>], label: Str) -> List<Text> {
-  rows.filter_map(row => Text(try row[0].strip_prefix(label)))
-}
-
 test "the spreadsheet says what the page does, after each of a series of edits" {
   set_time_limit(120s)
   tab = open_tab("/")
-  for i, (field, typed) in [
+  for (field, typed) in [
     ("Target for Family farmers", "60"),       // A tie.
     ("Frequency of First-time voters", "99"),  // A notice, and frequencies over 100%.
     ("Frequency of Union members", "40"),      // A second notice.
@@ -124,12 +118,11 @@ test "the spreadsheet says what the page does, after each of a series of edits" 
     ("Total responses", "20,000"),             // No bottleneck or reserve, and four notices.
   ] {
     enter(tab, field, typed)
-    tab.click("Download CSV")
-    rows = csv.rows(tab.downloads()[i].text(), ',')
-    expect labeled(rows, "Suggestion: ") == tab.texts(css("#bottleneck p:has(strong)"))
-    expect labeled(rows, "Reserve: ") == tab.texts(css("#reserve"))
-    expect labeled(rows, "Notice for ") == tab.texts(css(".notice p"))
-    expect labeled(rows, "Warning: ").size == tab.count(css("#overlap"))
+    sheet = download_sheet(tab)
+    expect labeled(sheet, "Suggestion: ") == tab.texts(css("#bottleneck p:has(strong)"))
+    expect labeled(sheet, "Reserve: ") == tab.texts(css("#reserve"))
+    expect labeled(sheet, "Notice for ") == tab.texts(css(".notice p"))
+    expect labeled(sheet, "Warning: ").size == tab.count(css("#overlap"))
   }
 
   expect tab.count(css(".notice")) == 4
@@ -139,8 +132,7 @@ test "a group's whole name is printed beside its frequency" {
   set_time_limit(120s)
   tab = open_tab("/")
   enter(tab, "Name of group 3", "Spanish-speaking voters in rural counties")
-  tab.resize(718, 1000)
-  tab.set_printing(true)
+  show_on_paper(tab)
   expect not tab.overflows_horizontally(css(".groups .name > *"))
 }
 
@@ -157,10 +149,9 @@ test "nothing is cut off on paper, with the widest entry in every field" {
     budget: 100_000_000,
   }
 
-  tab = open_tab("/#study={saving.to_link_code(widest)}")
+  tab = open_study(widest)
   expect tab.value("Name of group 1") == name
-  tab.resize(718, 1000)  // A4, less its margins.
-  tab.set_printing(true)
+  show_on_paper(tab)
   expect not tab.overflows_horizontally(css("html"))
   for part in ["input", "select", "button", "span", "th", "td", "p", "h2", "h3", ".panel"] {
     expect not tab.overflows_horizontally(css("main {part}:not(.timeline *, th *)"))
