@@ -1,8 +1,8 @@
 import json
 import test_tabs { css, open_blank_tab, open_tab }
 import ./examples { voters }
-import ./helpers { enter, text, total }
-import ./study { Block, Group, Rates, Study }
+import ./helpers { enter, largest_study, text, total }
+import ./study { Block, Study }
 
 with test_tabs
 
@@ -128,26 +128,6 @@ test "the reserve for bad luck is shown beside the total, and only if luck matte
   expect text(tab, "#reserve").ends_with("hold $986.80 in reserve to screen 2,467 more.")
   enter(tab, "Total responses", "20,000")
   expect text(tab, "#reserve") == ""
-}
-
-fn largest_study() -> Study {
-  rates = Rates { screening: 1000, hourly_reward: 1000, minimum_reward: 1000, setup: 1000 }
-  var largest = Study { responses: 100_000, rates }
-  for id in 0..12 {
-    name = "Left-handed lighthouse keepers of the northern coast, zone {id}"
-    largest.groups.push(Group {
-      id,
-      name,
-      target: if id == 0 { 99_989 } else { 1 },
-      frequency: 0.01,
-    })
-  }
-
-  for id in 0..40 {
-    largest.blocks.push(Block { id, name: "", questions: 200, kind: :written })
-  }
-
-  largest
 }
 
 test "the largest study is priced to the cent, and fits a phone" {

@@ -1,7 +1,7 @@
 import csv
 import test_tabs { BrowserTab, css, open_blank_tab, open_tab }
 import ./saving
-import ./study { Block, Group, Groups, Headcount, Percent, Study }
+import ./study { Block, Group, Groups, Headcount, Percent, Rates, Study }
 
 // Everyone is paid $1.20 for "Core", and the women $3.00 more for "Health".
 pub const womens_survey = Study {
@@ -43,6 +43,31 @@ pub fn twelve_rare_groups() -> Study {
     target: 8000,
     frequency: Percent.units(id + 1),
   }))
+}
+
+// The longest name that a field takes, in the widest letter.
+pub const widest_name = "W".repeat(60)
+
+// It has the most responses, groups, blocks and questions, at the highest rates. Every group is as
+// rare as can be, and the first has all the responses but one for each of the others. Everyone sees
+// every block. A test changes just what matters to it.
+pub fn largest_study() -> Study {
+  Study {
+    responses: 100_000,
+    groups: List.filled_by(study.max_groups, id => Group {
+      id,
+      name: "Left-handed lighthouse keepers of the northern coast, zone {id}",
+      target: if id == 0 { 99_989 } else { 1 },
+      frequency: 0.01,
+    }),
+    blocks: List.filled_by(study.max_blocks, id => Block {
+      id,
+      name: "",
+      questions: 200,
+      kind: :written,
+    }),
+    rates: Rates { screening: 1000, hourly_reward: 1000, minimum_reward: 1000, setup: 1000 },
+  }
 }
 
 pub fn targets(study: Study) -> List<Int> { study.groups.map(group => Int(group.target)) }

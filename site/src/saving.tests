@@ -1,6 +1,7 @@
 import ./changes { Change }
 import ./examples
-import ./study { Audience, Block, BlockId, Group, GroupId, Rates, Segment }
+import ./helpers { largest_study }
+import ./study { Audience, Block, BlockId, Group, GroupId, Segment }
 
 test "whatever the analyst does, her study reads back" (steps: List<Change>) {
   var study = copy examples.all[each(0, 1)]
@@ -33,17 +34,13 @@ test "a link with a name of 100,000 words is refused" {
 // The longest that the page's fields can make. JSON needs six bytes for each of these characters.
 fn wordiest_study() -> Study {
   name = "\u{1}".repeat(60)
-  rates = Rates { screening: 1000, hourly_reward: 1000, minimum_reward: 1000, setup: 1000 }
-  var made = Study { title: "\u{1}".repeat(80), responses: 100_000, rates, budget: 100_000_000 }
-  for id in 0..study.max_groups {
-    made.groups.push(Group { id, name, target: 100_000, frequency: 100, least_target: 100_000 })
+  var made = Study { ..largest_study(), title: "\u{1}".repeat(80), budget: 100_000_000 }
+  for edit group in made.groups {
+    group = Group { ..group, name, target: 100_000, frequency: 100, least_target: 100_000 }
   }
 
-  for id in 0..study.max_blocks {
-    audience = Audience.only(made.segments())
-    made.blocks.push(Block { id, name, questions: 200, kind: :written, audience })
-  }
-
+  audience = Audience.only(made.segments())
+  for edit block in made.blocks { block = Block { ..block, name, audience } }
   made
 }
 

@@ -1,7 +1,8 @@
 import test_tabs { BrowserTab, css, open_tab }
 import ../examples { voters }
 import ../helpers {
-  enter, link_to, open_study, paper_width, plain_survey, show_on_paper, text, total,
+  enter, largest_study, link_to, open_study, paper_width, plain_survey, show_on_paper, text, total,
+  widest_name,
 }
 import ../study { Block, Group, Rates, Study }
 
@@ -136,22 +137,9 @@ test "on a phone the table is below the quote, and its figures have labels of th
 
 test "the largest study's costs are right to the cent, and aren't cut off on a phone or on paper" {
   set_time_limit(120s)
-  rates = Rates { screening: 1000, hourly_reward: 1000, minimum_reward: 1000, setup: 1000 }
-  var largest = Study { responses: 100_000, rates }
-  for id in 0..12 {
-    target = if id == 0 { 99_989 } else { 1 }
-    largest.groups.push(Group { id, name: "W".repeat(60), target, frequency: 0.01 })
-  }
-
-  for id in 0..40 {
-    largest.blocks.push(Block {
-      id,
-      name: "",
-      questions: 200,
-      kind: :written,
-      audience: :only([:group(0)]),
-    })
-  }
+  var largest = largest_study()
+  for edit group in largest.groups { group.name = widest_name }
+  for edit block in largest.blocks { block.audience = :only([:group(0)]) }
 
   // The first group pays for all but 11 of 999,890,000 people, and 99,989 rewards of $133,333.34.
   tab = open_study(largest)

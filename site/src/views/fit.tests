@@ -3,7 +3,7 @@ import test_tabs { BrowserTab, css, open_tab }
 import ../examples { voters }
 import ../helpers {
   copied_link, enter, open_study, paper_width, plain_survey, renters_survey, text, total,
-  twelve_rare_groups,
+  twelve_rare_groups, widest_name,
 }
 import ../study { Group, Study }
 
@@ -114,7 +114,7 @@ test "a group that the fit doesn't lower isn't listed" {
 test "twelve cuts aren't cut off on a phone or on paper, or put between the total and the bottleneck" {
   set_time_limit(120s)
   var study = Study { ..twelve_rare_groups(), budget: 1_000_000 }
-  study.groups[0].name = "W".repeat(60)
+  study.groups[0].name = widest_name
   study.groups[1].least_target = 400
   tab = open_study(study)
   for (width, is_printing) in [(1280, false), (360, false), (paper_width, true)] {

@@ -1,6 +1,8 @@
 import test_tabs { css }
-import ../helpers { enter, open_study, paper_width, text, total, womens_survey }
-import ../study { Audience, Block, Group, Rates, Study }
+import ../helpers {
+  enter, largest_study, open_study, paper_width, text, total, widest_name, womens_survey,
+}
+import ../study { Group, Study }
 
 with test_tabs
 
@@ -87,16 +89,13 @@ test "a dozen notices leave the total and the bottleneck together above them, an
 
 test "the largest study's notices are right to the cent, and aren't cut off on a phone or on paper" {
   set_time_limit(120s)
-  rates = Rates { screening: 1000, hourly_reward: 1000, minimum_reward: 0, setup: 1000 }
-  var largest = Study { responses: 100_000, rates }
-  for id in 0..12 {
-    largest.groups.push(Group { id, name: "W".repeat(60), target: 1, frequency: 100 })
+  var largest = largest_study()
+  largest.rates.minimum_reward = 0
+  for edit group in largest.groups {
+    group = Group { ..group, name: widest_name, target: 1, frequency: 100 }
   }
 
-  for id in 0..40 {
-    audience = Audience.only([:general])
-    largest.blocks.push(Block { id, name: "", questions: 200, kind: :written, audience })
-  }
+  for edit block in largest.blocks { block.audience = :only([:general]) }
 
   // That's 99,988 rewards of $133,333.34.
   tab = open_study(largest)

@@ -1,9 +1,10 @@
 import json
 import test_tabs { css, open_tab }
 import ../helpers {
-  copied_link, download_sheet, enter, labeled, link_with, open_study, show_on_paper, total,
+  copied_link, download_sheet, enter, labeled, largest_study, link_with, open_study, show_on_paper,
+  total, widest_name,
 }
-import ../study { Block, Group, Rates, Study }
+import ../study { Block, Group, Study }
 import ../words
 
 with test_tabs
@@ -139,13 +140,12 @@ test "a group's whole name is printed beside its frequency" {
 // The timeline is a picture, whose blocks have their whole names in the list above it.
 test "nothing is cut off on paper, with the widest entry in every field" {
   set_time_limit(120s)
-  name = each("W".repeat(60), "Wide words".repeat(6))
+  name = each(widest_name, "Wide words".repeat(6))
   widest = Study {
+    ..largest_study(),
     title: "{name}{name[..20]}",
-    responses: 100_000,
     groups: [Group { id: 0, name, target: 100_000, frequency: 88.88, least_target: 100_000 }],
     blocks: [Block { id: 0, name, questions: 200, kind: :written, audience: :only([:group(0)]) }],
-    rates: Rates { screening: 1000, hourly_reward: 1000, minimum_reward: 1000, setup: 1000 },
     budget: 100_000_000,
   }
 
