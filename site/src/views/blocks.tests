@@ -49,3 +49,11 @@ test "a block for the general sample is flagged once the groups take every respo
   expect text(tab, ".audience .warning")
     == "Nobody sees this block, but you still pay to set it up."
 }
+
+test "the page says when it has no room for another block" {
+  set_time_limit(120s)
+  tab = open_tab("/")
+  for _ in 0..35 { tab.click("Add a block") }
+  expect total(tab) == "$19,218.00"
+  expect tab.is_disabled("Add a block") and tab.is_visible("A quote can have up to 40 blocks.")
+}

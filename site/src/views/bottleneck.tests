@@ -1,5 +1,5 @@
 import test_tabs { open_tab }
-import ../helpers { enter, text, total }
+import ../helpers { download_sheet, enter, labeled, text, total }
 
 with test_tabs
 
@@ -22,12 +22,26 @@ test "a double click doesn't take a second suggestion unread" {
   expect total(tab) == "$5,096.00"
 }
 
-test "the quote says when there's nothing to relax" {
+test "the quote says when there's nothing to relax, and still has its reserve" {
+  reserve = "The total assumes average luck. To be 95% sure of filling every group, hold $7,982.40 "
+    + "in reserve to screen 19,956 more."
   tab = open_tab("/")
   enter(tab, "Target for Family farmers", "1")
   enter(tab, "Frequency of Family farmers", "0.01")
+  expect total(tab) == "$5,825.20" and text(tab, "#trade-off") == ""
   expect text(tab, "#bottleneck h3") == "Family farmers"
     and not tab.is_visible("Relax the bottleneck")
+  expect text(tab, "#bottleneck p")
+    == "It takes this many people to find even one, so no lower target would shrink the pool."
+  var sheet = download_sheet(tab)
+  expect labeled(sheet, "Suggestion").is_empty() and labeled(sheet, "No suggestion").is_empty()
+  expect text(tab, "#reserve") == reserve and labeled(sheet, "Reserve: ") == [reserve]
+
   enter(tab, "Total responses", "10,000")
-  expect text(tab, "#bottleneck h3") == "No bottleneck"
+  expect total(tab) == "$16,625.20" and text(tab, "#bottleneck h3") == "No bottleneck"
+  expect text(tab, "#bottleneck p")
+    == "Everyone who is screened can take the survey, so no target adds to the pool."
+  sheet = download_sheet(tab)
+  expect labeled(sheet, "No bottleneck: ") == ["No target adds to the pool."]
+  expect text(tab, "#reserve") == reserve and labeled(sheet, "Reserve: ") == [reserve]
 }

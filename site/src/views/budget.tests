@@ -1,6 +1,6 @@
 import codec
 import test_tabs { css, open_tab }
-import ../helpers { enter, link_with, text, total }
+import ../helpers { download_sheet, enter, labeled, link_with, text, total }
 
 with test_tabs
 
@@ -94,4 +94,15 @@ test "a quote with no reserve says nothing of one, and one with no price has not
   expect text(tab, "#quote .standing") == "$0.00 left of the budget of $32,768.00."
   enter(tab, "Frequency of Family farmers", "0")
   expect text(tab, ".standing") == "" and tab.value("Budget") == "32,768.00"
+}
+
+test "a reserve that costs nothing is given, but what's left isn't said to cover it" {
+  tab = open_tab("/")
+  enter(tab, "Screening", "0.00")
+  enter(tab, "Budget", "1,968.00")
+  sheet = download_sheet(tab)
+  expect text(tab, "#reserve").ends_with("hold $0.00 in reserve to screen 2,467 more.")
+  expect labeled(sheet, "Reserve: ") == [text(tab, "#reserve")]
+  left = "$0.00 left of the budget of $1,968.00."
+  expect text(tab, "#quote .standing") == left and labeled(sheet, "Balance: ") == [left]
 }

@@ -71,6 +71,23 @@ test "a group that sees no questions has a warning while there's a price" {
   expect total(tab) == "" and text(tab, ".empty-interviews") == ""
 }
 
+test "unpaid responses have a warning too, and a notice that adds to them doesn't mention it" {
+  var study = plain_survey(1000, [Group { id: 0, name: "Women", target: 100, frequency: 50 }])
+  study.blocks[0].audience = :only([:general])
+  study.rates.minimum_reward = 0
+  tab = open_study(study)
+  expect total(tab) == "$1,672.00"
+  expect warnings(tab)
+    == ["The 100 responses from Women see no questions, and are paid $0.00 in all."]
+  expect text(tab, ".notice p")
+    == "Women: About 500 are expected to respond, but only the target of 100 is priced for this "
+      + "group’s interview. Raising just this target to 500 would save $480.00."
+  tab.click("Raise the target to 500 for Women")
+  expect total(tab) == "$1,192.00" and text(tab, ".notice") == ""
+  expect warnings(tab)
+    == ["The 500 responses from Women see no questions, and are paid $0.00 in all."]
+}
+
 test "the example has no warning, and a blank survey has one until it has a block" {
   tab = open_tab("/")
   expect text(tab, ".empty-interviews") == ""

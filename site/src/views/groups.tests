@@ -1,5 +1,5 @@
 import test_tabs { css, open_tab }
-import ../helpers { enter, text, total }
+import ../helpers { download_sheet, enter, labeled, text, total }
 
 with test_tabs
 
@@ -44,7 +44,11 @@ test "groups that have to overlap get a warning" {
   enter(tab, "Frequency of Union members", "90")
   expect not tab.is_visible(css("#overlap"))
   enter(tab, "Frequency of Union members", "90.01")
-  expect tab.is_visible(css("#overlap"))
+  expect tab.is_visible(css("#overlap")) and total(tab) == "$8,368.00"
+  rest = "frequencies add up to over 100%, so some people are in several groups. Each person fills "
+    + "only one target, so you may have to screen more than this quote says."
+  expect text(tab, "#overlap") == "These {rest}"
+  expect labeled(download_sheet(tab), "Warning: ") == ["The groups’ {rest}"]
 }
 
 test "the page says when it has no room for another group" {

@@ -22,6 +22,17 @@ test "targets that don't fit can be given room" {
   expect total(tab) == "$7,888.00"
 }
 
+test "room is offered only up to the most responses, and with no price there's a link but no CSV" {
+  tab = open_tab("/")
+  enter(tab, "Target for Young veterans", "99,500")
+  expect text(tab, "#headline h2") == "The groups outnumber the whole sample."
+  expect text(tab, ".obstacle button") == "Ask for 100,000 responses"
+  enter(tab, "Target for Young veterans", "100,000")
+  expect text(tab, ".obstacle p").contains("add up to 100,500,")
+  expect text(tab, ".obstacle button") == ""
+  expect tab.is_disabled("Download CSV") and not tab.is_disabled("Copy link")
+}
+
 test "every obstacle is reported at once" {
   tab = open_tab("/")
   enter(tab, "Frequency of Union members", "0")
