@@ -1,11 +1,16 @@
 // What luck may do to a survey. These figures are advice, and aren't part of the price.
+import ./quote { Quote }
 import ./screening
-import ./study { Group }
+import ./study { Group, Study, Usd }
 
 pub const confidence_percent = 95
 
 // An outcome that's this much less likely than the likeliest one is left out of a sum.
 const negligible = 1e-12
+
+// How many more people to be ready to screen, and what that would cost beyond the total. Where
+// screening is free, there can be people and no cost.
+pub data Reserve { people: Int, cost: Usd }
 
 // The usual 95% margin of error, in percentage points, for an answer that splits people evenly.
 pub fn margin_of_error(responses: Int) -> F64 { 1.96 * 50.0 / F64(responses).sqrt() }
@@ -44,7 +49,7 @@ fn is_safe(groups: [Group], people: Int) -> Bool {
 }
 
 // How many people to be ready to screen beyond the pool, to be confident of filling every group.
-pub fn reserve(groups: [Group], pool: Int) -> Int {
+fn extra_people(groups: [Group], pool: Int) -> Int {
   require every group in groups { group.frequency > 0 }
 
   if is_safe(groups, pool) { return 0 }
@@ -56,4 +61,10 @@ pub fn reserve(groups: [Group], pool: Int) -> Int {
   }
 
   enough - pool
+}
+
+// `priced` is the study's own quote.
+pub fn reserve(study: Study, priced: Quote) -> Reserve {
+  people = extra_people(study.groups, priced.screened)
+  Reserve { people, cost: study.rates.screening * people }
 }

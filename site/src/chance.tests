@@ -4,21 +4,26 @@ import ./model { Draft }
 
 expect margin_of_error(1000).to_fixed(1) == "3.1"
 expect risk_of_falling_short(voters.groups[2], 16_000).to_fixed(6) == "0.487723"
-expect reserve(voters.groups, 16_000) == 2467
+expect extra_people(voters.groups, 16_000) == 2467
+
+test "the reserve has its people, and their cost at the rate for screening" {
+  expect quote.price(voters) is some(priced)
+    and reserve(voters, priced) == Reserve { people: 2467, cost: 986.80 }
+}
 
 test "two groups that tie both add to the reserve" {
   var groups = copy voters.groups
   groups[2].target = 60
-  expect reserve(groups, 8000) == 1912
+  expect extra_people(groups, 8000) == 1912
 }
 
 test "the reserve at the extremes" {
   lone = Group { id: 0, name: "", target: 1, frequency: 0.01 }
-  expect reserve([lone], 10_000) == 19_956
-  expect reserve([Group { ..lone, frequency: 100 }], 1) == 0
+  expect extra_people([lone], 10_000) == 19_956
+  expect extra_people([Group { ..lone, frequency: 100 }], 1) == 0
 
   // By the normal approximation, this is 1.645 standard deviations, or about 5.2 million.
-  expect reserve([Group { ..lone, target: 100_000 }], 1_000_000_000) / 100_000 == 52
+  expect extra_people([Group { ..lone, target: 100_000 }], 1_000_000_000) / 100_000 == 52
 }
 
 // Adds up the binomial distribution from zero, in logarithms, and leaves no term out.
@@ -44,7 +49,7 @@ test "the reserve is the least that brings the risk down to 5%" (draft: Draft) {
   set_time_limit(120s)
   study = draft.study()
   pool = model.pool(study)
-  extra = reserve(study.groups, pool)
+  extra = extra_people(study.groups, pool)
   expect extra >= 0
   expect study.groups.sum(group => plain_risk(group, pool + extra)) <= 0.05 + rounding
   expect extra == 0

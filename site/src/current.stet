@@ -46,14 +46,7 @@ pub live can_redo = not @has_typed and @history.can_redo()
 pub live priced = quote.price(@study)
 pub live standing = balance.of(@study)
 pub live budget_outcome = fitting.of(@study)
-
-// How many more people to be ready to screen.
-pub live reserve = if @priced is some(priced) {
-  chance.reserve(@study.groups, priced.screened)
-} else {
-  0
-}
-
+pub live reserve = @priced.map(priced => chance.reserve(@study, priced))
 pub live bottlenecks = if @priced is none { [] } else { screening.bottlenecks(@study) }
 pub live lever = if @priced is none { none } else { relaxing.lever(@study) }
 

@@ -1,7 +1,7 @@
 // Which targets a budget buys, when the present ones cost too much.
 import fields
 import ./balance
-import ./chance
+import ./chance { Reserve }
 import ./quote { Quote, reward_of }
 import ./relaxing { differ_only_in_targets, target_within }
 import ./screening { People }
@@ -101,10 +101,7 @@ pub fn Plan.cuts(self, before: Study) -> List<Cut> {
   cuts
 }
 
-// What to hold in reserve, beyond the plan's total.
-pub fn Plan.reserve(self) -> Usd {
-  @study.rates.screening * chance.reserve(@study.groups, @quote.screened)
-}
+pub fn Plan.reserve(self) -> Reserve { chance.reserve(@study, @quote) }
 
 // The plan's bottlenecks that their least targets keep from going lower. A blank one counts as 1.
 pub fn Plan.stuck_bottlenecks(self) -> List<Group> {

@@ -1,7 +1,7 @@
 // The whole quote as a CSV file.
 import csv
 import ./balance
-import ./chance
+import ./chance { Reserve }
 import ./costs
 import ./empty_interviews
 import ./fitting
@@ -52,16 +52,9 @@ fn remarks(study: Study) -> List<Text> {
   held = relaxing.held_bottlenecks(study)
   if not held.is_empty() { said.push("No suggestion: {words.held(held)}") }
 
-  extra = chance.reserve(study.groups, priced.screened)
-  if extra > 0 {
-    said.push(
-      "Reserve: The total assumes average luck. To be {chance.confidence_percent}% sure of filling "
-        + "every group, hold {words.money(study.rates.screening * extra)} in reserve to screen "
-        + "{extra.with_commas()} more."
-    )
-  }
-
-  said += budget(study, priced.total, study.rates.screening * extra)
+  reserve = chance.reserve(study, priced)
+  if words.reserve(reserve) is some(sentence) { said.push("Reserve: {sentence.plain()}") }
+  said += budget(study, priced.total, reserve)
   for group in study.groups {
     least = group.least_target else continue
     said.push("Least target for {group.label()}: {least.with_commas()}")
@@ -102,17 +95,17 @@ fn bottleneck(study: Study) -> Text {
   }
 }
 
-fn budget(study: Study, total: Usd, reserve: Usd) -> List<Text> {
+fn budget(study: Study, total: Usd, reserve: Reserve) -> List<Text> {
   found = balance.of(study) else return []
-  (amount, rest) = words.standing(found, reserve)
-  var said: List<Text> = ["Budget: {words.money(found.budget)}", "Balance: {amount} {rest}"]
+  standing = words.standing(found, reserve).plain()
+  var said: List<Text> = ["Budget: {words.money(found.budget)}", "Balance: {standing}"]
   match fitting.of(study) {
     none => {}
     some(:no_fit(cheapest)) => said.push("No fit for this budget: {words.no_fit(cheapest)}")
     some(:fit(plan)) => {
       said.push(
         "Fit for this budget: The pool would be {plan.quote.screened.with_commas()}, the total "
-          + "{words.money(plan.quote.total)} and the reserve {words.money(plan.reserve())}. "
+          + "{words.money(plan.quote.total)} and the reserve {words.money(plan.reserve().cost)}. "
           + "That would {words.saving(total - plan.quote.total)}."
           + move_warning(study, plan.study)
       )

@@ -1,10 +1,15 @@
 // How figures and lists are written on the page.
 import ./balance { Balance }
-import ./chance
+import ./chance { Reserve }
 import ./fitting { Plan }
 import ./notices { Notice }
 import ./quote { RewardLine }
 import ./study { Frequency, Group, Study, Usd }
+
+// A sentence with one part that the page stresses. The CSV has it as plain text.
+pub data Stressed { before: Text = "", stress: Text, after: Text }
+
+pub fn Stressed.plain(self) -> Text { "{@before}{@stress}{@after}" }
 
 pub const untitled = "Untitled survey"
 
@@ -83,19 +88,33 @@ pub fn no_fit(cheapest: Plan) -> Text {
   said
 }
 
-// Such as "$632.00 left", and then the rest of what's said about it.
-pub fn standing(balance: Balance, reserve: Usd) -> (Text, Text) {
+// Returns none if the pool is large enough as it is.
+pub fn reserve(reserve: Reserve) -> Stressed? {
+  if reserve.people == 0 { return none }
+  Stressed {
+    before: "The total assumes average luck. To be {chance.confidence_percent}% sure of filling "
+      + "every group, hold ",
+    stress: money(reserve.cost),
+    after: " in reserve to screen {reserve.people.with_commas()} more.",
+  }
+}
+
+// What's left of the budget, or how far over it the total is. It starts with that amount.
+pub fn standing(balance: Balance, reserve: Reserve) -> Stressed {
   (amount, budget) = (money(balance.left.abs()), money(balance.budget))
-  if balance.is_over() { return ("{amount} over", "the budget of {budget}.") }
-  cover = if balance.left < reserve {
-    " That wouldn’t cover the reserve of {money(reserve)}."
-  } else if reserve > 0 {
+  if balance.is_over() {
+    return Stressed { stress: "{amount} over", after: " the budget of {budget}." }
+  }
+
+  cover = if balance.left < reserve.cost {
+    " That wouldn’t cover the reserve of {money(reserve.cost)}."
+  } else if reserve.cost > 0 {
     " That covers the reserve."
   } else {
     ""
   }
 
-  ("{amount} left", "of the budget of {budget}.{cover}")
+  Stressed { stress: "{amount} left", after: " of the budget of {budget}.{cover}" }
 }
 
 // What a notice says, after its group's name.

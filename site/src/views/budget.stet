@@ -43,13 +43,14 @@ pub view BudgetPanel() {
 
 // What's left or over. It's beside the budget's field, and also below the total.
 pub view Standing(children: view() = view() {}) {
-  if current.standing is some(balance) {
-    (amount, rest) = words.standing(balance, current.study.rates.screening * current.reserve)
+  if current.standing is some(balance) and current.reserve is some(reserve) {
+    said = words.standing(balance, reserve)
     <p class="standing">
+      {said.before}
       <b class={if balance.is_over() { "danger" } else { "success" }}>
-        {amount}
+        {said.stress}
       </b>
-      " {rest} "
+      "{said.after} "
       children()
     </p>
   }

@@ -35,7 +35,7 @@ view Offer(plan: Plan, before: Quote) {
   <dl>
     <div><dt>"New pool"</dt><dd>{plan.quote.screened.with_commas()}</dd></div>
     <div><dt>"New total"</dt><dd>{words.money(plan.quote.total)}</dd></div>
-    <div><dt>"New reserve"</dt><dd>{words.money(plan.reserve())}</dd></div>
+    <div><dt>"New reserve"</dt><dd>{words.money(plan.reserve().cost)}</dd></div>
     <div><dt>"Saving"</dt><dd>{words.money(before.total - plan.quote.total)}</dd></div>
   </dl>
   <MoveWarning offered={plan.study}/>

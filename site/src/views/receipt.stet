@@ -1,6 +1,5 @@
 // The itemized quote.
 import extra/data_table
-import ../chance
 import ../current
 import ../line_items
 import ../quote { Quote }
@@ -83,13 +82,7 @@ view Total(priced: Quote) {
 }
 
 view Reserve() {
-  live extra = current.reserve
-
-  if @extra > 0 {
-    <small id="reserve" class="muted">
-      "The total assumes average luck. To be {chance.confidence_percent}% sure of filling every group, hold "
-      <b>{words.money(current.study.rates.screening * @extra)}</b>
-      " in reserve to screen {@extra.with_commas()} more."
-    </small>
+  if current.reserve is some(reserve) and words.reserve(reserve) is some(said) {
+    <small id="reserve" class="muted">{said.before} <b>{said.stress}</b> {said.after}</small>
   }
 }
