@@ -48,13 +48,8 @@ pub live standing = balance.of(@study)
 pub live budget_outcome = fitting.of(@study)
 pub live reserve = @priced.map(priced => chance.reserve(@study, priced))
 pub live bottlenecks = if @priced is none { [] } else { screening.bottlenecks(@study) }
-pub live lever = if @priced is none { none } else { relaxing.lever(@study) }
-
-pub live suggestion = if @lever is some(found) {
-  relaxing.what_if(@study, found, found.suggested)
-} else {
-  none
-}
+pub live suggestion = relaxing.suggestion(@study)
+pub live lever = @suggestion?.lever
 
 // Each way of getting a study is proved to keep this. Page tests check that there's no other way.
 tested claim saving.has_sound_ids(@study)

@@ -10,6 +10,9 @@ pub data Lever { group: Group, floor: People, suggested: Headcount }
 
 pub data WhatIf { study: Study, quote: Quote, saving: Usd }
 
+// `outcome` is what the lever's suggested target would give.
+pub data Suggestion { lever: Lever, outcome: WhatIf }
+
 // Whether this many strangers are expected to include `target` of the group, and not one more.
 spec fn is_most_found(target: Int, people: Int, group: Group) -> Bool {
   target * 10_000 <= people * group.frequency.units < (target + 1) * 10_000
@@ -180,6 +183,19 @@ pub fn what_if(study: Study, lever: Lever, target: Headcount) -> WhatIf? {
   relaxed = relax(study, lever, target)
   after = try quote.price(relaxed)
   WhatIf { study: relaxed, saving: before.total - after.total, quote: after }
+}
+
+// What the page and the CSV both suggest. A study with no price has no suggestion.
+pub fn suggestion(study: Study) -> Suggestion? {
+  claim never panics
+  claim (result is not none) == (quote.price(study) is not none and lever(study) is not none)
+  claim if result is some(found) {
+    lever(study) == found.lever
+      and what_if(study, found.lever, found.lever.suggested) == found.outcome
+  }
+
+  found = try lever(study)
+  Suggestion { lever: found, outcome: try what_if(study, found, found.suggested) }
 }
 
 // The suggestion shrinks the pool, and any higher target would shrink it less.

@@ -15,6 +15,14 @@ test "the suggestion stops where the next group takes over" {
   expect targets(tried(voters, 60).study) == [200, 180, 60, 100]
 }
 
+test "the suggestion has its lever and what that gives, but only in a study with a price" {
+  expect suggestion(voters) is some(found)
+    and found.lever == lever(voters)
+    and found.outcome == tried(voters, 60)
+  overbooked = Study { ..voters, responses: 599 }
+  expect lever(overbooked) is not none and suggestion(overbooked) is none
+}
+
 test "going further saves only rewards" {
   expect tried(voters, 50).quote.screened == 8000
   expect tried(voters, 50).saving == 3284

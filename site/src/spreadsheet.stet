@@ -34,56 +34,24 @@ pub fn of(study: Study) -> Text {
 // What the page says about a price, beyond its lines and its total.
 fn remarks(study: Study) -> List<Text> {
   priced = quote.price(study) else return []
-  var said: List<Text> = [
+  reserve = chance.reserve(study, priced)
+  heading_rows(study)
+    + suggestion_rows(study)
+    + reserve_rows(reserve)
+    + budget_rows(study, priced.total, reserve)
+    + least_target_rows(study)
+    + notice_rows(study)
+    + warning_rows(study)
+    + assumption_rows
+    + cost_rows(study)
+}
+
+fn heading_rows(study: Study) -> List<Text> {
+  [
     "Survey: {if study.title.is_blank() { words.untitled } else { study.title }}",
     "Responses: {study.responses.with_commas()}",
     bottleneck(study),
   ]
-
-  if relaxing.lever(study) is some(lever)
-      and relaxing.what_if(study, lever, lever.suggested) is some(suggestion) {
-    said.push(
-      "Suggestion: Relaxing {words.lowered_targets(study, suggestion.study)} would cut the pool to "
-        + "{suggestion.quote.screened.with_commas()} and {words.saving(suggestion.saving)}."
-        + move_warning(study, suggestion.study)
-    )
-  }
-
-  held = relaxing.held_bottlenecks(study)
-  if not held.is_empty() { said.push("No suggestion: {words.held(held)}") }
-
-  reserve = chance.reserve(study, priced)
-  if words.reserve(reserve) is some(sentence) { said.push("Reserve: {sentence.plain()}") }
-  said += budget(study, priced.total, reserve)
-  for group in study.groups {
-    least = group.least_target else continue
-    said.push("Least target for {group.label()}: {least.with_commas()}")
-  }
-
-  for notice in notices.of(study) {
-    said.push("Notice for {notice.group.label()}: {words.notice(notice)}")
-  }
-
-  said
-    + warnings(study)
-    + [
-      "Assumption: Groups don’t overlap.",
-      "Assumption: Everyone who is invited finishes the survey.",
-    ]
-    + cost_rows(study)
-}
-
-fn cost_rows(study: Study) -> List<Text> {
-  found = costs.of(study) else return []
-  var said = found.rows.map(row => {
-    "Cost for {study.label_of(row.segment)}: {words.money(row.screening)} of screening, "
-      + "{words.money(row.rewards)} of rewards and {words.money(row.setup)} of setup make "
-      + "{words.money(row.total)}, or {words.money(row.per_response)} a response."
-  })
-
-  if found.other_setup > 0 { said.push("Other setup: {words.money(found.other_setup)}") }
-  said.push("How costs are worked out: {words.how_costs_are_worked_out}")
-  said
 }
 
 fn bottleneck(study: Study) -> Text {
@@ -95,7 +63,22 @@ fn bottleneck(study: Study) -> Text {
   }
 }
 
-fn budget(study: Study, total: Usd, reserve: Reserve) -> List<Text> {
+fn suggestion_rows(study: Study) -> List<Text> {
+  if relaxing.suggestion(study) is some(found) {
+    said = words.suggestion(study, found).plain()
+    return ["Suggestion: {said}{move_warning(study, found.outcome.study)}"]
+  }
+
+  held = relaxing.held_bottlenecks(study)
+  if held.is_empty() { [] } else { ["No suggestion: {words.held(held)}"] }
+}
+
+fn reserve_rows(reserve: Reserve) -> List<Text> {
+  said = words.reserve(reserve) else return []
+  ["Reserve: {said.plain()}"]
+}
+
+fn budget_rows(study: Study, total: Usd, reserve: Reserve) -> List<Text> {
   found = balance.of(study) else return []
   standing = words.standing(found, reserve).plain()
   var said: List<Text> = ["Budget: {words.money(found.budget)}", "Balance: {standing}"]
@@ -129,13 +112,21 @@ fn move_warning(study: Study, offered: Study) -> Text {
   " {words.moved_to_empty(responses)}"
 }
 
-fn warnings(study: Study) -> List<Text> {
+fn least_target_rows(study: Study) -> List<Text> {
+  study.groups.filter_map(group => {
+    least = try group.least_target
+    some("Least target for {group.label()}: {least.with_commas()}")
+  })
+}
+
+fn notice_rows(study: Study) -> List<Text> {
+  notices.of(study).map(notice => "Notice for {notice.group.label()}: {words.notice(notice)}")
+}
+
+fn warning_rows(study: Study) -> List<Text> {
   var said = List<Text>()
   if screening.must_overlap(study) {
-    said.push(
-      "Warning: The groups’ frequencies add up to over 100%, so some people are in several groups. "
-        + "Each person fills only one target, so you may have to screen more than this quote says."
-    )
+    said.push("Warning: {words.overlap("The groups’ frequencies")}")
   }
 
   for block in study.blocks {
@@ -148,5 +139,23 @@ fn warnings(study: Study) -> List<Text> {
     said.push("Warning: {words.empty_interviews(study, line)}")
   }
 
+  said
+}
+
+const assumption_rows: List<Text> = [
+  "Assumption: Groups don’t overlap.",
+  "Assumption: Everyone who is invited finishes the survey.",
+]
+
+fn cost_rows(study: Study) -> List<Text> {
+  found = costs.of(study) else return []
+  var said = found.rows.map(row => {
+    "Cost for {study.label_of(row.segment)}: {words.money(row.screening)} of screening, "
+      + "{words.money(row.rewards)} of rewards and {words.money(row.setup)} of setup make "
+      + "{words.money(row.total)}, or {words.money(row.per_response)} a response."
+  })
+
+  if found.other_setup > 0 { said.push("Other setup: {words.money(found.other_setup)}") }
+  said.push("How costs are worked out: {words.how_costs_are_worked_out}")
   said
 }

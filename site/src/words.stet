@@ -1,9 +1,11 @@
-// How figures and lists are written on the page.
+// How figures and lists are written, and the advice that the page and the CSV give in the same
+// words. Where their words differ, each has its own, in views/ and in spreadsheet.stet.
 import ./balance { Balance }
 import ./chance { Reserve }
 import ./fitting { Plan }
 import ./notices { Notice }
 import ./quote { RewardLine }
+import ./relaxing { Suggestion }
 import ./study { Frequency, Group, Study, Usd }
 
 // A sentence with one part that the page stresses. The CSV has it as plain text.
@@ -64,6 +66,16 @@ pub fn lowered_targets(before: Study, after: Study) -> Text {
   }
 
   listed(parts)
+}
+
+pub fn suggestion(study: Study, suggestion: Suggestion) -> Stressed {
+  outcome = suggestion.outcome
+  Stressed {
+    before: "Relaxing {lowered_targets(study, outcome.study)} would cut the pool to "
+      + "{outcome.quote.screened.with_commas()} and ",
+    stress: saving(outcome.saving),
+    after: ".",
+  }
 }
 
 fn holding(groups: [Group]) -> Text {
@@ -129,6 +141,12 @@ pub fn notice(notice: Notice) -> Text {
   "About {expected} are expected to respond, but only the target of "
     + "{notice.group.target.with_commas()} is priced for this group’s interview. "
     + "Raising just this target to {expected} would {effect}."
+}
+
+// The warning that groups must overlap. It starts with `frequencies`, such as "These frequencies".
+pub fn overlap(frequencies: Str) -> Text {
+  "{frequencies} add up to over 100%, so some people are in several groups. Each person fills only "
+    + "one target, so you may have to screen more than this quote says."
 }
 
 // The warning for a line of rewards whose respondents see no questions.

@@ -1,7 +1,6 @@
 // The part of the quote that names the bottleneck, and says what relaxing it would save.
 import ../current
-import ../relaxing { WhatIf }
-import ../study { Headcount }
+import ../relaxing { Suggestion }
 import ../words
 import ./empty_warnings { MoveWarning }
 
@@ -14,8 +13,8 @@ pub view Bottleneck() {
         if current.bottlenecks.size == 1 { "The bottleneck" } else { "Tied as the bottleneck" }
       </span>
       <h3>{words.names(current.bottlenecks)}</h3>
-      if current.lever is some(lever) and current.suggestion is some(suggestion) {
-        <Suggestion target={lever.suggested} suggestion={suggestion}/>
+      if current.suggestion is some(suggestion) {
+        <Offer suggestion={suggestion}/>
       } else if not @held.is_empty() {
         <p>{words.held(@held)}</p>
         <a class="screen-only" href="#budget">"Change the least targets"</a>
@@ -33,17 +32,17 @@ pub view Bottleneck() {
   }
 }
 
-view Suggestion(target: Headcount, suggestion: WhatIf) {
-  <p>
-    "Relaxing {words.lowered_targets(current.study, suggestion.study)} would cut the pool to "
-    "{suggestion.quote.screened.with_commas()} and "
-    <strong>{words.saving(suggestion.saving)}</strong>
-    "."
-  </p>
-  <MoveWarning offered={suggestion.study}/>
+view Offer(suggestion: Suggestion) {
+  live said = words.suggestion(current.study, suggestion)
+
+  <p>{@said.before} <strong>{@said.stress}</strong> {@said.after}</p>
+  <MoveWarning offered={suggestion.outcome.study}/>
   <div class="row screen-only">
     // The second click of a double click would take the next suggestion, unread.
-    <button class="primary" on.click={if event.click_count < 2 { current.relax(target) }}>
+    <button
+      class="primary"
+      on.click={if event.click_count < 2 { current.relax(suggestion.lever.suggested) }}
+    >
       "Relax the bottleneck"
     </button>
     <a href="#trade-off">"Try other targets"</a>

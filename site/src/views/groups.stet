@@ -22,10 +22,7 @@ pub view Groups() {
       for group in current.study.groups { <GroupRow group={group}/> }
     </ul>
     if screening.must_overlap(current.study) {
-      <p id="overlap" class="alert warning">
-        "These frequencies add up to over 100%, so some people are in several groups. Each person "
-        "fills only one target, so you may have to screen more than this quote says."
-      </p>
+      <p id="overlap" class="alert warning">{words.overlap("These frequencies")}</p>
     }
     <div class="row screen-only">
       <button disabled={@is_full} on.click={add_group()}>
