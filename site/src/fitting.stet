@@ -1,9 +1,8 @@
 // Which targets a budget buys, when the present ones cost too much.
-import fields
 import ./balance
 import ./chance { Reserve }
+import ./lowering { differ_only_in_targets, target_within }
 import ./quote { Quote, reward_of }
-import ./relaxing { differ_only_in_targets, target_within }
 import ./screening { People }
 import ./study { Budget, Group, Headcount, Study, Usd, is_cut_too_far, is_sound }
 
@@ -11,10 +10,6 @@ import ./study { Budget, Group, Headcount, Study, Usd, is_cut_too_far, is_sound 
 pub data Plan { people: People, study: Study, quote: Quote }
 
 pub type Outcome = fit(Plan) | no_fit(cheapest: Plan)
-
-// A group that a plan lowers, and its new target.
-pub data Cut { group: Group, target: Headcount }
-pub Cut is fields.Fields
 
 // As many as this many people are expected to include, rounded down, up to the present target.
 spec fn planned_target(people: Int, group: Group) -> Int {
@@ -90,26 +85,7 @@ pub fn of(study: Study) -> Outcome? {
   if priced.total <= budget { :fit(plan) } else { :no_fit(plan) }
 }
 
-// The groups whose targets the plan lowers from those in the study that it was made for.
-pub fn Plan.cuts(self, before: Study) -> List<Cut> {
-  var cuts = List<Cut>()
-  for i, group in before.groups {
-    target = @study.groups[i].target
-    if target < group.target { cuts.push(Cut { group, target }) }
-  }
-
-  cuts
-}
-
 pub fn Plan.reserve(self) -> Reserve { chance.reserve(@study, @quote) }
-
-// The plan's bottlenecks that their least targets keep from going lower. A blank one counts as 1.
-pub fn Plan.stuck_bottlenecks(self) -> List<Group> {
-  claim result
-    == screening.bottlenecks(@study).filter(group => is_cut_too_far(group, group.target - 1))
-
-  screening.bottlenecks(@study).filter(group => group.target == group.lowest_target())
-}
 
 // The search's numbers have ranges, which lets a browser work them out without big integers.
 type Units = Int where 1 <= it <= screening.everybody
@@ -216,8 +192,7 @@ fn fewest_people(study: Study) -> People {
       and every people: People { is_allowed(people, study) == (result <= people <= now) }
   }
 
-  groups = study.groups.map(group => Group { ..group, target: group.lowest_target() })
-  screening.pool_for_the_possible(Study { ..study, groups })
+  screening.pool_for_the_possible(lowering.to_lowest(study, study.groups))
 }
 
 proof fn the_terms_price_the_plan(

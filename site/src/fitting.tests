@@ -3,6 +3,7 @@ import ./helpers { plain_survey, renters_survey, targets, twelve_rare_groups }
 import ./model { Draft }
 import ./study { Block, Percent, Rates, Segment }
 import ./words
+import ./relaxing
 
 // The fit's targets, pool and total.
 fn fit(study: Study, budget: Budget) -> (List<Int>, Int, Usd)? {
@@ -13,7 +14,7 @@ fn fit(study: Study, budget: Budget) -> (List<Int>, Int, Usd)? {
 // The lowest total, and the groups that are named.
 fn no_fit(study: Study, budget: Budget) -> (Usd, Text)? {
   some(:no_fit(plan)) = of(Study { ..study, budget }) else return none
-  (plan.quote.total, words.names(plan.stuck_bottlenecks()))
+  (plan.quote.total, words.names(lowering.bottlenecks_at_lowest(plan.study)))
 }
 
 test "only a quote that's over its budget is fitted" {

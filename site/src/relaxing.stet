@@ -1,4 +1,5 @@
 // What would be saved by asking less of the bottleneck.
+import ./lowering { differ_only_in_targets, target_within }
 import ./quote { Quote }
 import ./screening { People, fills_group }
 import ./study { Group, Headcount, Study, Usd, is_cut_too_far, is_sound }
@@ -29,41 +30,6 @@ spec fn could_do_with(people: Int, study: Study) -> Bool {
   }
 }
 
-pub spec fn differ_only_in_targets(a: Study, b: Study) -> Bool {
-  b == Study { ..a, groups: b.groups }
-    and b.groups.size == a.groups.size
-    and every i, group in a.groups { b.groups[i] == Group { ..group, target: b.groups[i].target } }
-}
-
-// The largest target that this many strangers would fill, from the group's lowest up to its own.
-pub fn target_within(people: People, group: Group) -> Headcount {
-  claim group.lowest_target() <= result <= group.target
-  claim result == group.lowest_target()
-    or screening.fills_group(people, Group { ..group, target: result })
-  claim result == group.target or people * group.frequency.units < (result + 1) * 10_000
-
-  (people * group.frequency.units / screening.everybody).clamp(group.lowest_target(), group.target)
-}
-
-// The study with each of its bottlenecks down to its lowest target.
-fn fully_relaxed(study: Study) -> Study {
-  bottlenecks = screening.bottlenecks(study)
-  groups = study.groups.map(group => if bottlenecks.has(group) {
-    Group { ..group, target: group.lowest_target() }
-  } else {
-    group
-  })
-
-  Study { ..study, groups }
-}
-
-// The bottlenecks that a least target holds where they are. Any one of them leaves no lever.
-pub fn held_bottlenecks(study: Study) -> List<Group> {
-  claim result.is_empty() or lever(study) is none
-
-  screening.bottlenecks(study).filter(group => group.is_held())
-}
-
 // Returns none if no target that the analyst would accept shrinks the pool. Of several bottlenecks,
 // it takes the one with the largest target, which moves the pool in the finest steps.
 pub fn lever(study: Study) -> Lever? {
@@ -78,10 +44,13 @@ pub fn lever(study: Study) -> Lever? {
       and every tied in screening.bottlenecks(study) { tied.target <= found.group.target }
   }
 
+  // One held bottleneck is enough to leave no lever.
+  claim lowering.held_bottlenecks(study).is_empty() or result is none
+
   bottlenecks = screening.bottlenecks(study)
-  if bottlenecks.any(group => group.target == group.lowest_target()) { return none }
+  if bottlenecks.any(group => group.is_at_lowest()) { return none }
   group = try bottlenecks.max_by(group => group.target)
-  floor = try screening.pool(fully_relaxed(study))
+  floor = try screening.pool(lowering.to_lowest(study, bottlenecks))
   Lever { group, floor, suggested: target_within(floor, group) }
 }
 
@@ -99,11 +68,9 @@ pub fn relax(study: Study, lever: Lever, target: Headcount) -> Study {
   claim every i, group in study.groups { not is_cut_too_far(group, result.groups[i].target) }
 
   // Only the bottlenecks' targets change, and none of them goes up.
-  claim result == Study { ..study, groups: result.groups }
-    and result.groups.size == study.groups.size
+  claim differ_only_in_targets(study, result)
   claim every i, group in study.groups {
-    result.groups[i] == Group { ..group, target: result.groups[i].target }
-      and result.groups[i].target <= group.target
+    result.groups[i].target <= group.target
       and (result.groups[i] == group or screening.bottlenecks(study).has(group))
   }
 

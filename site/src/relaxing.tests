@@ -138,7 +138,7 @@ test "the same holds with least targets, whether they're below, at or above the 
         var study = study_of(20, [(4, 500), (8, 1000), (rival, 600)])
         (study.groups[0].least_target, study.groups[1].least_target) = (a, b)
         seen.add(check_lever(study))
-        expect held_bottlenecks(study).size == [a >= 4, b >= 8].count(is_held => is_held)
+        expect lowering.held_bottlenecks(study).size == [a >= 4, b >= 8].count(is_held => is_held)
       }
     }
   }

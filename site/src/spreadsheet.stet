@@ -6,6 +6,7 @@ import ./costs
 import ./empty_interviews
 import ./fitting
 import ./line_items
+import ./lowering
 import ./notices
 import ./quote
 import ./relaxing
@@ -69,8 +70,8 @@ fn suggestion_rows(study: Study) -> List<Text> {
     return ["Suggestion: {said}{move_warning(study, found.outcome.study)}"]
   }
 
-  held = relaxing.held_bottlenecks(study)
-  if held.is_empty() { [] } else { ["No suggestion: {words.held(held)}"] }
+  held = lowering.held_bottlenecks(study)
+  if held.is_empty() { [] } else { ["No suggestion: {words.no_suggestion(held)}"] }
 }
 
 fn reserve_rows(reserve: Reserve) -> List<Text> {
@@ -93,7 +94,7 @@ fn budget_rows(study: Study, total: Usd, reserve: Reserve) -> List<Text> {
           + move_warning(study, plan.study)
       )
 
-      for cut in plan.cuts(study) {
+      for cut in lowering.cuts(study, plan.study) {
         said.push(
           "Fit for {cut.group.label()}: The target would go from {cut.group.target.with_commas()} "
             + "to {cut.target.with_commas()}, and the margin of error from "

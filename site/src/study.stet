@@ -130,8 +130,14 @@ pub fn Group.lowest_target(self) -> Headcount {
   min(@least_target else 1, @target)
 }
 
-// Whether the analyst has set a least target that keeps the group where it is.
-pub fn Group.is_held(self) -> Bool { @least_target is some(least) and least >= @target }
+pub fn Group.is_at_lowest(self) -> Bool { @target == @lowest_target() }
+
+// Whether it's at its lowest with a least target that the analyst entered, and not a blank one.
+pub fn Group.is_held(self) -> Bool {
+  claim result == (@least_target is some(least) and least >= @target)
+
+  @is_at_lowest() and @least_target is not none
+}
 
 pub fn Block.label(self) -> Text {
   if @name.is_blank() { "Block {@id + 1}" } else { @name.trim() }

@@ -3,6 +3,7 @@
 import ./balance { Balance }
 import ./chance { Reserve }
 import ./fitting { Plan }
+import ./lowering
 import ./notices { Notice }
 import ./quote { RewardLine }
 import ./relaxing { Suggestion }
@@ -56,48 +57,42 @@ fn listed(take items: List<Text>) -> Text {
 
 pub fn names(groups: [Group]) -> Text { listed(groups.map(group => group.label())) }
 
-// Such as "Farmers from 120 to 60". The two studies have the same groups.
-pub fn lowered_targets(before: Study, after: Study) -> Text {
-  var parts = List<Text>()
-  for i, group in before.groups {
-    lowered = after.groups[i].target
-    if lowered == group.target { continue }
-    parts.push("{group.label()} from {group.target.with_commas()} to {lowered.with_commas()}")
-  }
-
-  listed(parts)
+// Such as "Farmers from 120 to 60".
+pub fn cuts(before: Study, after: Study) -> Text {
+  listed(lowering.cuts(before, after).map(cut => {
+    "{cut.group.label()} from {cut.group.target.with_commas()} to {cut.target.with_commas()}"
+  }))
 }
 
 pub fn suggestion(study: Study, suggestion: Suggestion) -> Stressed {
   outcome = suggestion.outcome
   Stressed {
-    before: "Relaxing {lowered_targets(study, outcome.study)} would cut the pool to "
+    before: "Relaxing {cuts(study, outcome.study)} would cut the pool to "
       + "{outcome.quote.screened.with_commas()} and ",
     stress: saving(outcome.saving),
     after: ".",
   }
 }
 
-fn holding(groups: [Group]) -> Text {
+// Why there's no suggestion or slider, when these bottlenecks are held.
+pub fn no_suggestion(held: [Group]) -> Text {
+  "{at_lowest(held)}, so the pool can’t shrink, and there’s no lower target to suggest or try."
+}
+
+// Why there's no fit. Unlike `no_suggestion`, it also names a bottleneck whose least target is
+// blank, and then has to explain that.
+pub fn no_fit(cheapest: Plan) -> Text {
+  named = lowering.bottlenecks_at_lowest(cheapest.study)
+  var said = "The lowest total of any allowed plan is {money(cheapest.quote.total)}."
+  if not named.is_empty() { said += " {at_lowest(named)}, so that plan’s pool can’t shrink." }
+  if named.any(group => not group.is_held()) { said += " A blank least target counts as 1." }
+  said
+}
+
+// Such as "A least target holds Farmers at 120". It reads the same whether or not they're held.
+fn at_lowest(groups: [Group]) -> Text {
   holds = if groups.size == 1 { "A least target holds" } else { "Least targets hold" }
   "{holds} {listed(groups.map(group => "{group.label()} at {group.target.with_commas()}"))}"
-}
-
-// Why there's no suggestion or slider, when least targets hold these bottlenecks.
-pub fn held(groups: [Group]) -> Text {
-  "{holding(groups)}, so the pool can’t shrink, and there’s no lower target to suggest or try."
-}
-
-// Why there's no fit.
-pub fn no_fit(cheapest: Plan) -> Text {
-  stuck = cheapest.stuck_bottlenecks()
-  var said = "The lowest total of any allowed plan is {money(cheapest.quote.total)}."
-  if not stuck.is_empty() {
-    said += " {holding(stuck)}, so that plan’s pool can’t shrink."
-  }
-
-  if stuck.any(group => group.least_target is none) { said += " A blank least target counts as 1." }
-  said
 }
 
 // Returns none if the pool is large enough as it is.

@@ -1,11 +1,12 @@
 // The part of the quote that names the bottleneck, and says what relaxing it would save.
 import ../current
+import ../lowering
 import ../relaxing { Suggestion }
 import ../words
 import ./empty_warnings { MoveWarning }
 
 pub view Bottleneck() {
-  live held = relaxing.held_bottlenecks(current.study)
+  live held = lowering.held_bottlenecks(current.study)
 
   if current.bottlenecks.first() is some(first) {
     <div id="bottleneck" class="callout tone-{first.id}">
@@ -16,7 +17,7 @@ pub view Bottleneck() {
       if current.suggestion is some(suggestion) {
         <Offer suggestion={suggestion}/>
       } else if not @held.is_empty() {
-        <p>{words.held(@held)}</p>
+        <p>{words.no_suggestion(@held)}</p>
         <a class="screen-only" href="#budget">"Change the least targets"</a>
       } else {
         <p>

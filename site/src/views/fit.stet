@@ -2,6 +2,7 @@
 import extra/data_table
 import ../current
 import ../fitting { Plan }
+import ../lowering
 import ../quote { Quote }
 import ../words
 import ./empty_warnings { MoveWarning }
@@ -55,7 +56,7 @@ view Cuts(plan: Plan) {
     data_table.column("target", "Target", sortable: false),
     data_table.column("margin", "Margin of error", numeric: true, has_data: false),
   ]
-  live cuts = plan.cuts(current.study)
+  live cuts = lowering.cuts(current.study, plan.study)
   live table = data_table.table(@cuts, cut => "{cut.group.id}", @columns)
 
   <data_table.Table table={@table} label="Targets that the fit lowers" cards={false} class="ledger">

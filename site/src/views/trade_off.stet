@@ -75,7 +75,7 @@ view Outcome(lever: Lever, target: Headcount, before: Quote, tried: WhatIf) {
       if target == lever.group.target {
         "No target changes"
       } else {
-        "{words.lowered_targets(current.study, tried.study)}"
+        "{words.cuts(current.study, tried.study)}"
       }
     </small>
   </div>
