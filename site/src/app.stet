@@ -3,6 +3,7 @@ import widgets/shortcuts
 import widgets/toasts
 import widgets/tooltips
 import ./current
+import ./opening
 import ./saving
 import ./views/blocks { Blocks }
 import ./views/budget { BudgetPanel }
@@ -17,8 +18,8 @@ import ./views/trade_off { TradeOff }
 
 // The browser keeps one study, and Undo doesn't outlast the tab. So the analyst's own work is never
 // replaced unless she has agreed to it.
-claim before current.replace(opened) {
-  current.would_lose_work(next: opened) returned false or dialog.confirm returned true
+claim before current.replace(opened, _) {
+  opening.would_lose_work(next: opened) returned false or dialog.confirm returned true
 }
 
 // The page copies nothing but a link that's proved to open.

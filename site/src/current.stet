@@ -6,7 +6,7 @@ import ./chance
 import ./changes { Change }
 import ./examples
 import ./fitting
-import ./last_save
+import ./last_save { Saver }
 import ./quote
 import ./relaxing
 import ./saving
@@ -21,7 +21,7 @@ var before_typing: Study? = none
 // How often another tab, or the browser after a crash, has changed the study.
 pub var outside_changes = 0
 
-// Earlier versions of the page kept the study here. It's only read, until the first save below.
+// Earlier versions of the page kept the study here. It's only read, until the first save.
 live saved_by_old_version = storage.slot("study", examples.voters, from_text: saving.from_json)
 
 // This is the area that outlasts a crash of the browser.
@@ -54,11 +54,22 @@ pub live lever = @suggestion?.lever
 // Each way of getting a study is proved to keep this. Page tests check that there's no other way.
 tested claim saving.has_sound_ids(@study)
 
+// A change is made to the newest saved study, which may be another tab's. A whole one overwrites it.
+type Update = change(Change) | whole(Study)
+
+// Every save comes through here. Its note goes first, so that any tab that hears of it finds that.
+fn save(take update: Update, saver: Saver = :analyst) {
+  last_save.leave_note(saver)
+  match take update {
+    :change(made) => @saved.change(it => changes.apply(edit it, made))
+    :whole(next) => @saved.set(next)
+  }
+}
+
 // Makes a change that's part of some typing, which `end_step` finishes.
 pub fn type_in(change: Change) {
   if @before_typing is none { @before_typing = @study }
-  last_save.mark()
-  @saved.change(it => changes.apply(edit it, change))
+  save(:change(change))
 }
 
 pub fn end_step() {
@@ -79,25 +90,21 @@ pub fn fit_to_budget() {
   if @budget_outcome is some(:fit(plan)) { set_as_step(plan.study) }
 }
 
-// Whether the open study has work of the analyst's own, which `next` would take the place of.
-pub fn would_lose_work(next: Study) -> Bool {
-  @study != next and @study != examples.blank and not examples.all.has(@study)
+// Opens another study in place of this one. opening.stet decides when, and a claim in app.stet says
+// when that's allowed.
+pub fn replace(take next: Study, saver: Saver) {
+  record_step_to(next)
+  save(:whole(next), saver: saver)
 }
 
-// Opens another study in place of this one. A claim in app.stet says when that's allowed.
-pub fn replace(take next: Study, is_unasked_link: Bool = false) {
-  set_as_step(next, is_unasked_link: is_unasked_link)
+fn set_as_step(take next: Study) {
+  record_step_to(next)
+  save(:whole(next))
 }
 
-fn set_as_step(take next: Study, is_unasked_link: Bool = false) {
+fn record_step_to(next: Study) {
   end_step()
   if next != @study { @history.record(@study) }
-  save(next, is_unasked_link: is_unasked_link)
-}
-
-fn save(take next: Study, is_unasked_link: Bool = false) {
-  last_save.mark(is_unasked_link: is_unasked_link)
-  @saved.set(next)
 }
 
 pub fn step_back() {
@@ -106,13 +113,13 @@ pub fn step_back() {
   end_step()
   if has_idle_entry { return }
   var earlier = copy @study
-  if @history.undo(edit earlier) { save(earlier) }
+  if @history.undo(edit earlier) { save(:whole(earlier)) }
 }
 
 pub fn step_forward() {
   end_step()
   var later = copy @study
-  if @history.redo(edit later) { save(later) }
+  if @history.redo(edit later) { save(:whole(later)) }
 }
 
 fn hear_outside_change() {

@@ -1,12 +1,10 @@
 // The bar that stays at the top of the window.
 import icons { Icon }
 import widgets/menus
-import widgets/toasts
 import ../current
 import ../examples
-import ../study { Study }
+import ../opening
 import ../words
-import ./replacing
 
 pub view TopBar() {
   <header class="screen-only">
@@ -39,24 +37,15 @@ pub view TopBar() {
       </button>
       <menus.Menu class="ghost">
         view label() { "New" <Icon name={icons.chevron_down}/> }
-        <menus.MenuItem on.click={start_from(examples.blank)}>"A blank survey"</menus.MenuItem>
+        <menus.MenuItem on.click={opening.start_from(examples.blank)}>
+          "A blank survey"
+        </menus.MenuItem>
         for example in examples.all key example.title {
-          <menus.MenuItem on.click={start_from(example)}>"Example: {example.title}"</menus.MenuItem>
+          <menus.MenuItem on.click={opening.start_from(example)}>
+            "Example: {example.title}"
+          </menus.MenuItem>
         }
       </menus.Menu>
     </div>
   </header>
-}
-
-pub action start_from(study: Study) {
-  restart if running
-
-  if study == current.study { return }
-  if current.would_lose_work(study)
-      and not await replacing.confirm("Start a new quote?", "Start it") {
-    return
-  }
-
-  current.replace(study)
-  toasts.show("Started a new quote. Undo brings back the last one.")
 }

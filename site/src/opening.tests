@@ -1,9 +1,9 @@
 // A link is never dropped without a word, whatever else is saved just before or after it opens.
 import json
 import test_tabs { BrowserTab, open_tab, wait }
-import ../examples { blank, voters }
-import ../helpers { enter, link_to, total, womens_survey }
-import ../study { Study }
+import ./examples { blank, voters }
+import ./helpers { enter, link_to, total, womens_survey }
+import ./study { Study }
 
 with test_tabs
 
