@@ -10,7 +10,7 @@ import ./views/budget { BudgetPanel }
 import ./views/cost_table { CostPanel }
 import ./views/groups { Groups }
 import ./views/interviews { Interviews }
-import ./views/pool { CrowdPicture, Headline, SharingNote }
+import ./views/pool { CrowdPicture, Headline, OnePoolNote }
 import ./views/rates { RateCard }
 import ./views/receipt { Receipt }
 import ./views/top_bar { TopBar }
@@ -69,7 +69,7 @@ view Worksheet() {
       <Headline/>
       <CrowdPicture/>
       <Groups/>
-      <SharingNote/>
+      <OnePoolNote/>
     </section>
     <BudgetPanel/>
     <TradeOff/>

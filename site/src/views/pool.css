@@ -5,7 +5,7 @@ b { color: var(--foreground) }
 figure { margin: 0 }
 .unpriced svg { opacity: 0.35; filter: grayscale(1) }
 .unpriced figcaption { visibility: hidden }
-figcaption, .sharing { color: var(--muted-foreground); font-size: 0.8rem }
+figcaption, #one-pool { color: var(--muted-foreground); font-size: 0.8rem }
 svg { display: block; width: 100%; margin-bottom: 0.4rem }
 rect { fill: var(--tone); opacity: 0.1 }
 circle { fill: var(--tone) }

@@ -1,4 +1,4 @@
-// The headline, and the picture of everyone who is screened.
+// The headline, the picture of everyone who is screened, and the note on what one pool saves.
 import ../crowd
 import ../current
 import ../quote
@@ -75,10 +75,10 @@ view BottleneckStretch() {
   }
 }
 
-pub view SharingNote() {
+pub view OnePoolNote() {
   live separately = screening.separate_searches(current.study)
 
-  <p id="sharing" class="sharing">
+  <p id="one-pool">
     "Everyone is screened once, for all the groups at the same time."
     if current.priced is some(priced) and @separately > priced.screened {
       extra_cost = current.study.rates.screening * (@separately - priced.screened)

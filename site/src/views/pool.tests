@@ -3,12 +3,12 @@ import ../helpers { enter, text }
 
 with test_tabs
 
-test "the headline says what the bottleneck adds, and the note what sharing saves" {
+test "the headline says what the bottleneck adds, and the note what one pool saves" {
   tab = open_tab("/")
   expect text(tab, "#headline h2") == "To hear from 1,000 people, you’ll screen 16,000."
   expect text(tab, "#headline p")
     == "You’ll screen the last 8,000 people only to find Family farmers, at a cost of $3,200.00."
-  expect text(tab, "#sharing").ends_with("would take 30,500 people, and $5,800.00 more.")
+  expect text(tab, "#one-pool").ends_with("would take 30,500 people, and $5,800.00 more.")
   enter(tab, "Frequency of Union members", "0")
   expect text(tab, "#headline h2") == "This survey is impossible to fill."
   expect text(tab, "#headline b") == "Union members"

@@ -7,11 +7,11 @@ import ../words
 import ./bottleneck { Bottleneck }
 import ./budget { Standing }
 import ./empty_warnings { EmptyWarnings }
+import ./export_buttons { ExportButtons }
 import ./fit { FitLink }
 import ./name_field { NameField }
 import ./notice_list { NoticeList }
 import ./obstacles { Obstacles }
-import ./sharing { ShareButtons }
 
 pub view Receipt() {
   <aside id="quote" class="panel" aria-label="Quote" tabindex="-1">
@@ -37,7 +37,7 @@ pub view Receipt() {
     } else {
       <Obstacles/>
     }
-    <ShareButtons/>
+    <ExportButtons/>
   </aside>
 }
 

@@ -1,4 +1,4 @@
-// Ways to hand the quote to someone else.
+// Ways to hand the quote to someone else: a link, the CSV and paper.
 import browser
 import icons { Icon }
 import widgets/toasts
@@ -6,7 +6,7 @@ import ../current
 import ../saving
 import ../spreadsheet
 
-pub view ShareButtons() {
+pub view ExportButtons() {
   <div class="row screen-only">
     <button class="small" on.click={await copy_link()}><Icon name={icons.link}/>"Copy link"</button>
     <button class="small" disabled={current.priced is none} on.click={download()}>
