@@ -1,14 +1,16 @@
 import json
 import test_tabs { css, open_blank_tab, open_tab }
 import ./examples { voters }
-import ./helpers { enter, largest_study, text, total }
-import ./study { Block, Study }
+import ./helpers {
+  enter, largest_study, open_study, show_on_paper, table_rows, text, total, widest_name,
+}
+import ./study { Block, Group, Study }
 
 with test_tabs
 
 test "the first screen has the example's itemized quote" {
   tab = open_tab("/")
-  expect tab.texts(css("#quote td")).chunks(3).map(row => row.join(" | ")) == [
+  expect table_rows(tab, "#quote", 3) == [
     "Screening, one shared pool | 16,000 × $0.40 | $6,400.00",
     "Rewards: First-time voters | 200 × $1.50 | $300.00",
     "Rewards: Union members | 180 × $1.80 | $324.00",
@@ -29,7 +31,7 @@ test "every figure follows its own row, once earlier rows have been removed" {
   tab.click("Remove Plans to vote")
   enter(tab, "Target for Family farmers", "90")
   enter(tab, "Questions in Farm policy", "2")
-  expect tab.texts(css("#quote td")).chunks(3).map(row => row.join(" | ")) == [
+  expect table_rows(tab, "#quote", 3) == [
     "Screening, one shared pool | 12,000 × $0.40 | $4,800.00",
     "Rewards: Union members | 180 × $1.80 | $324.00",
     "Rewards: Family farmers | 90 × $1.80 | $162.00",
@@ -154,6 +156,27 @@ test "the largest study's 99,980 plans are all tried, and the cheapest is right 
   expect text(tab, "#fit p") == "The lowest total of any allowed plan is $13,441,334,000.00."
   tab.resize(360, 800)
   expect not tab.overflows_horizontally(css("html"))
+}
+
+// The timeline is a picture, whose blocks have their whole names in the list above it.
+test "nothing is cut off on paper, with the widest entry in every field" {
+  set_time_limit(120s)
+  name = each(widest_name, "Wide words".repeat(6))
+  widest = Study {
+    ..largest_study(),
+    title: "{name}{name[..20]}",
+    groups: [Group { id: 0, name, target: 100_000, frequency: 88.88, least_target: 100_000 }],
+    blocks: [Block { id: 0, name, questions: 200, kind: :written, audience: :only([:group(0)]) }],
+    budget: 100_000_000,
+  }
+
+  tab = open_study(widest)
+  expect tab.value("Name of group 1") == name
+  show_on_paper(tab)
+  expect not tab.overflows_horizontally(css("html"))
+  for part in ["input", "select", "button", "span", "th", "td", "p", "h2", "h3", ".panel"] {
+    expect not tab.overflows_horizontally(css("main {part}:not(.timeline *, th *)"))
+  }
 }
 
 test "random use breaks nothing" {

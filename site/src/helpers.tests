@@ -75,6 +75,11 @@ pub fn targets(study: Study) -> List<Int> { study.groups.map(group => Int(group.
 // All the text of the elements that match, or "" if there are none.
 pub fn text(tab: BrowserTab, selector: Str) -> Text { tab.texts(css(selector)).join(" | ") }
 
+// Each row of the table that's inside what matches, with its cells joined.
+pub fn table_rows(tab: BrowserTab, selector: Str, columns: Int) -> List<Text> {
+  tab.texts(css("{selector} td")).chunks(columns).map(row => row.join(" | "))
+}
+
 pub fn total(tab: BrowserTab) -> Text { text(tab, "#total") }
 
 // Types in a field, and leaves it.

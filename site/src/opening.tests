@@ -1,8 +1,7 @@
-// A link is never dropped without a word, whatever else is saved just before or after it opens.
 import json
 import test_tabs { BrowserTab, open_tab, wait }
 import ./examples { blank, voters }
-import ./helpers { enter, link_to, total, womens_survey }
+import ./helpers { copied_link, enter, link_to, text, total, womens_survey }
 import ./study { Study }
 
 with test_tabs
@@ -14,6 +13,82 @@ const clinics = examples.all[1]
 fn holds(tab: BrowserTab, study: Study) -> Bool {
   tab.stored(:unsent, "study") == json.encode(study)
 }
+
+test "a blank survey has a price, and starting it can be undone" {
+  tab = open_tab("/")
+  tab.click("New")
+  tab.click("A blank survey")
+  expect total(tab) == "$1,400.00" and text(tab, "#bottleneck h3") == "No bottleneck"
+  tab.click("Undo")
+  expect total(tab) == "$8,368.00"
+}
+
+test "picking an example in a second tab doesn't erase the analyst's own quote" {
+  first = open_tab("/")
+  enter(first, "Target for Family farmers", "90")
+  second = open_tab("/")
+  second.click("New")
+  second.click("Example: Access to rural clinics")
+  second.close()
+  expect total(first) == "$6,732.00"
+}
+
+test "New asks before it replaces someone's own work" {
+  (answer, expected, undone) =
+    each(("Start it", "$1,400.00", "$6,732.00"), ("Keep mine", "$6,732.00", "$8,368.00"))
+  tab = open_tab("/")
+  enter(tab, "Target for Family farmers", "90")
+  tab.click("New")
+  tab.click("A blank survey")
+  tab.click(answer)
+  expect total(tab) == expected
+  tab.click("Undo")
+  expect total(tab) == undone
+}
+
+test "an untouched blank survey is replaced without a question" {
+  tab = open_tab("/")
+  for choice in ["A blank survey", "Example: Access to rural clinics"] {
+    tab.click("New")
+    tab.click(choice)
+  }
+
+  expect tab.value("Survey title") == "Access to rural clinics"
+}
+
+fn link_with_fewer_farmers() -> Text {
+  sender = open_tab("/", browser: "sender")
+  enter(sender, "Target for Family farmers", "90")
+  enter(sender, "Survey title", "Café & “farms” #2")
+  sender.click("Copy link")
+  copied_link(sender)
+}
+
+test "a link opens the same quote in another browser, and only once" {
+  tab = open_tab(link_with_fewer_farmers())
+  expect total(tab) == "$6,732.00" and tab.value("Survey title") == "Café & “farms” #2"
+  enter(tab, "Question setup", "10")
+  tab.reload()
+  expect total(tab) == "$6,666.00" and not tab.is_visible("Open it")
+}
+
+test "a link asks before it replaces someone's own work" {
+  set_time_limit(120s)
+  (answer, expected) = each(("Open it", "$6,732.00"), ("Keep mine", "$8,302.00"))
+  link = link_with_fewer_farmers()
+  enter(open_tab("/"), "Question setup", "10")
+  tab = open_tab(link)
+  tab.click(answer)
+  expect total(tab) == expected
+}
+
+test "a link that was cut short changes nothing" {
+  tab = open_tab(link_with_fewer_farmers().first_bytes(200))
+  expect total(tab) == "$8,368.00"
+  expect tab.is_visible("That link is damaged, so your quote is unchanged.")
+}
+
+// In the rest, a link is never dropped without a word, whatever else is saved just before or after.
 
 // What a crash took is put back as a write that no tab has made.
 test "after a crash, a link ends up open, and asks first if that replaces her work" {

@@ -1,6 +1,7 @@
+import test_tabs { open_tab }
 import ./changes { Change }
 import ./examples
-import ./helpers { largest_study }
+import ./helpers { largest_study, link_with, total }
 import ./study { Audience, Block, BlockId, Group, GroupId, Segment }
 
 test "whatever the analyst does, her study reads back" (steps: List<Change>) {
@@ -61,4 +62,21 @@ test "a link opens the wordiest study, but not one with any part blown up" (part
 
   is_refused = from_link_code(to_link_code(study)) is none
   expect is_refused
+}
+
+test "a quote that was saved or linked before there were budgets opens with both blank"
+    with test_tabs {
+  older = `{"title":"","responses":1000,"groups":[{"id":0,"name":"A","target":100,`
+    + `"frequency":1.00}],"blocks":[],"rates":{"screening":0.40,"hourly_reward":18.00,`
+    + `"minimum_reward":1.00,"setup":12.00}}`
+  tab = open_tab("/")
+  if each(true, false) {
+    tab.store(:unsent, "study", older)
+    tab.reload()
+  } else {
+    tab.visit(link_with(codec.base64_url(older)))
+  }
+
+  expect total(tab) == "$5,000.00"
+  expect tab.value("Budget") == "" and tab.value("Least target for A") == ""
 }

@@ -1,5 +1,6 @@
+import test_tabs { css, open_tab }
 import ./examples { voters }
-import ./helpers { plain_survey, womens_survey }
+import ./helpers { download_sheet, enter, labeled, plain_survey, womens_survey }
 import ./model { Draft }
 import ./study { Block, Budget, Group, Headcount, Rates, Usd }
 
@@ -169,4 +170,60 @@ test "no title or name runs as a formula, wherever a spreadsheet splits the cell
         and rows.all(row => row.size == 4)
     }
   }
+}
+
+test "the spreadsheet has the quote's lines, and then the rest of it" with test_tabs {
+  expect download_sheet(open_tab("/")).map(row => row.join(" | ")) == [
+    "Item | Count | Price (USD) | Amount (USD)",
+    "Screening, one shared pool | 16000 | 0.40 | 6400.00",
+    "Rewards: First-time voters | 200 | 1.50 | 300.00",
+    "Rewards: Union members | 180 | 1.80 | 324.00",
+    "Rewards: Family farmers | 120 | 2.40 | 288.00",
+    "Rewards: Young veterans | 100 | 1.80 | 180.00",
+    "Rewards: General sample | 400 | 1.20 | 480.00",
+    "Question setup | 33 | 12.00 | 396.00",
+    "Total |  |  | 8368.00",
+    "Survey: Statewide voter priorities |  |  | ",
+    "Responses: 1,000 |  |  | ",
+    "Bottleneck: Family farmers |  |  | ",
+    "Suggestion: Relaxing Family farmers from 120 to 60 would cut the pool to 8,000 and save "
+      + "$3,272.00. |  |  | ",
+    "Reserve: The total assumes average luck. To be 95% sure of filling every group, hold $986.80 "
+      + "in reserve to screen 2,467 more. |  |  | ",
+    "Assumption: Groups don’t overlap. |  |  | ",
+    "Assumption: Everyone who is invited finishes the survey. |  |  | ",
+    "Cost for First-time voters: $230.00 of screening, $300.00 of rewards and $72.00 of setup make "
+      + "$602.00, or $3.01 a response. |  |  | ",
+    "Cost for Union members: $422.00 of screening, $324.00 of rewards and $0.00 of setup make "
+      + "$746.00, or $4.14 a response. |  |  | ",
+    "Cost for Family farmers: $4,398.00 of screening, $288.00 of rewards and $48.00 of setup make "
+      + "$4,734.00, or $39.45 a response. |  |  | ",
+    "Cost for Young veterans: $1,190.00 of screening, $180.00 of rewards and $0.00 of setup make "
+      + "$1,370.00, or $13.70 a response. |  |  | ",
+    "Cost for General sample: $160.00 of screening, $480.00 of rewards and $0.00 of setup make "
+      + "$640.00, or $1.60 a response. |  |  | ",
+    "Other setup: $276.00 |  |  | ",
+    "How costs are worked out: {words.how_costs_are_worked_out} |  |  | ",
+  ]
+}
+
+test "the spreadsheet says what the page does, after each of a series of edits" with test_tabs {
+  set_time_limit(120s)
+  tab = open_tab("/")
+  for (field, typed) in [
+    ("Target for Family farmers", "60"),       // A tie.
+    ("Frequency of First-time voters", "99"),  // A notice, and frequencies over 100%.
+    ("Frequency of Union members", "40"),      // A second notice.
+    ("Screening", "0"),                        // A reserve that's free.
+    ("Total responses", "20,000"),             // No bottleneck or reserve, and four notices.
+  ] {
+    enter(tab, field, typed)
+    sheet = download_sheet(tab)
+    expect labeled(sheet, "Suggestion: ") == tab.texts(css("#bottleneck p:has(strong)"))
+    expect labeled(sheet, "Reserve: ") == tab.texts(css("#reserve"))
+    expect labeled(sheet, "Notice for ") == tab.texts(css(".notice p"))
+    expect labeled(sheet, "Warning: ").size == tab.count(css("#overlap"))
+  }
+
+  expect tab.count(css(".notice")) == 4
 }

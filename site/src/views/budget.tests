@@ -1,6 +1,5 @@
-import codec
 import test_tabs { css, open_tab }
-import ../helpers { download_sheet, enter, labeled, link_with, text, total }
+import ../helpers { download_sheet, enter, labeled, text, total }
 
 with test_tabs
 
@@ -51,22 +50,6 @@ test "a least target stays with its own group, and doesn't stop a lower target b
   enter(tab, "Target for Family farmers", "90")
   expect text(tab, "#budget .who small") == "Target: 180 | Held at 90 | Target: 100"
   expect tab.value("Target for Family farmers") == "90" and tab.value(least_farmers) == "100"
-}
-
-test "a quote that was saved or linked before there were budgets opens with both blank" {
-  older = `{"title":"","responses":1000,"groups":[{"id":0,"name":"A","target":100,`
-    + `"frequency":1.00}],"blocks":[],"rates":{"screening":0.40,"hourly_reward":18.00,`
-    + `"minimum_reward":1.00,"setup":12.00}}`
-  tab = open_tab("/")
-  if each(true, false) {
-    tab.store(:unsent, "study", older)
-    tab.reload()
-  } else {
-    tab.visit(link_with(codec.base64_url(older)))
-  }
-
-  expect total(tab) == "$5,000.00"
-  expect tab.value("Budget") == "" and tab.value("Least target for A") == ""
 }
 
 test "the quote says what's left or over, and whether what's left covers the reserve" {

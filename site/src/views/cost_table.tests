@@ -1,16 +1,14 @@
 import test_tabs { BrowserTab, css, open_tab }
 import ../examples { voters }
 import ../helpers {
-  enter, largest_study, link_to, open_study, paper_width, plain_survey, show_on_paper, text, total,
-  widest_name,
+  enter, largest_study, link_to, open_study, paper_width, plain_survey, show_on_paper, table_rows,
+  text, total, widest_name,
 }
 import ../study { Block, Group, Rates, Study }
 
 with test_tabs
 
-fn rows(tab: BrowserTab) -> List<Text> {
-  tab.texts(css("#costs td")).chunks(6).map(row => row.join(" | "))
-}
+fn rows(tab: BrowserTab) -> List<Text> { table_rows(tab, "#costs", 6) }
 
 test "the example's costs are in the groups' order, with how they're worked out" {
   tab = open_tab("/")

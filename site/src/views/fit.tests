@@ -2,7 +2,7 @@ import json
 import test_tabs { BrowserTab, css, open_tab }
 import ../examples { voters }
 import ../helpers {
-  copied_link, enter, open_study, paper_width, plain_survey, renters_survey, text, total,
+  enter, open_study, paper_width, plain_survey, renters_survey, table_rows, text, total,
   twelve_rare_groups, widest_name,
 }
 import ../study { Group, Study }
@@ -11,9 +11,7 @@ with test_tabs
 
 const button = "Fit to the budget"
 
-fn cuts(tab: BrowserTab) -> List<Text> {
-  tab.texts(css("#fit td")).chunks(3).map(row => row.join(" | "))
-}
+fn cuts(tab: BrowserTab) -> List<Text> { table_rows(tab, "#fit", 3) }
 
 test "the fit shows what it gives up, and its button sets just those targets, as one step" {
   tab = open_tab("/")
@@ -81,17 +79,6 @@ test "a bottleneck that's down to one response is named, and the page says why" 
   expect text(tab, "#fit p").ends_with(
     "holds Astronauts at 1, so that plan’s pool can’t shrink. A blank least target counts as 1."
   )
-}
-
-test "a link opens in another browser with the budget, the least target and the fit" {
-  sender = open_tab("/", browser: "sender")
-  enter(sender, "Budget", "4,762.80")
-  enter(sender, "Least target for Young veterans", "90")
-  sender.click("Copy link")
-  tab = open_tab(copied_link(sender))
-  expect tab.value("Budget") == "4,762.80" and tab.value("Least target for Young veterans") == "90"
-  expect cuts(tab)
-    == ["Family farmers | 120 → 54 | ±8.9% → ±13.3%", "Young veterans | 100 → 90 | ±9.8% → ±10.3%"]
 }
 
 test "the fit follows what another tab does, and its button never applies an older one" {

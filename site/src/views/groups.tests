@@ -1,5 +1,5 @@
 import test_tabs { css, open_tab }
-import ../helpers { download_sheet, enter, labeled, text, total }
+import ../helpers { download_sheet, enter, labeled, show_on_paper, text, total }
 
 with test_tabs
 
@@ -75,4 +75,12 @@ test "a half-typed number stays as it's typed, and a blank one isn't taken for z
   expect tab.value("Frequency of Family farmers") == "1.0"
   enter(tab, "Frequency of Family farmers", "")
   expect tab.value("Frequency of Family farmers") == "0.75" and total(tab) == "$8,368.00"
+}
+
+test "a group's whole name is printed beside its frequency" {
+  set_time_limit(120s)
+  tab = open_tab("/")
+  enter(tab, "Name of group 3", "Spanish-speaking voters in rural counties")
+  show_on_paper(tab)
+  expect not tab.overflows_horizontally(css(".groups .name > *"))
 }

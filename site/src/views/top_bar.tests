@@ -75,48 +75,6 @@ test "in any field, the keys go back through its typing and then the steps befor
   }
 }
 
-test "a blank survey has a price, and starting it can be undone" {
-  tab = open_tab("/")
-  tab.click("New")
-  tab.click("A blank survey")
-  expect total(tab) == "$1,400.00" and text(tab, "#bottleneck h3") == "No bottleneck"
-  tab.click("Undo")
-  expect total(tab) == "$8,368.00"
-}
-
-test "picking an example in a second tab doesn't erase the analyst's own quote" {
-  first = open_tab("/")
-  enter(first, "Target for Family farmers", "90")
-  second = open_tab("/")
-  second.click("New")
-  second.click("Example: Access to rural clinics")
-  second.close()
-  expect total(first) == "$6,732.00"
-}
-
-test "New asks before it replaces someone's own work" {
-  (answer, expected, undone) =
-    each(("Start it", "$1,400.00", "$6,732.00"), ("Keep mine", "$6,732.00", "$8,368.00"))
-  tab = open_tab("/")
-  enter(tab, "Target for Family farmers", "90")
-  tab.click("New")
-  tab.click("A blank survey")
-  tab.click(answer)
-  expect total(tab) == expected
-  tab.click("Undo")
-  expect total(tab) == undone
-}
-
-test "an untouched blank survey is replaced without a question" {
-  tab = open_tab("/")
-  for choice in ["A blank survey", "Example: Access to rural clinics"] {
-    tab.click("New")
-    tab.click(choice)
-  }
-
-  expect tab.value("Survey title") == "Access to rural clinics"
-}
-
 test "on a narrow phone, the total is in one piece inside the bar, and the buttons can be tapped" {
   set_time_limit(120s)
   tab = open_on_touch_screen(each(320, 360))
