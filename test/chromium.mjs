@@ -1,4 +1,4 @@
-// Drives a real Chromium, for what a page test can't do: split a page into sheets, and be killed.
+// Drives a real Chromium, for what a page test can't do: measure text, print to PDF and be killed.
 import { spawn } from "node:child_process";
 import { once } from "node:events";
 import { mkdtempSync, readFileSync, rmSync } from "node:fs";

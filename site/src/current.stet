@@ -54,7 +54,8 @@ pub live lever = @suggestion?.lever
 // Each way of getting a study is proved to keep this. Page tests check that there's no other way.
 tested claim saving.has_sound_ids(@study)
 
-// A change is made to the newest saved study, which may be another tab's. A whole one overwrites it.
+// A change is made to the newest saved study, which may be another tab's. A whole one overwrites
+// it.
 type Update = change(Change) | whole(Study)
 
 // Every save comes through here. Its note goes first, so that any tab that hears of it finds that.

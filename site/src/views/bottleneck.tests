@@ -45,3 +45,13 @@ test "the quote says when there's nothing to relax, and still has its reserve" {
   expect labeled(sheet, "No bottleneck: ") == ["No target adds to the pool."]
   expect text(tab, "#reserve") == reserve and labeled(sheet, "Reserve: ") == [reserve]
 }
+
+test "a least target that holds the bottleneck leaves no suggestion or slider, and says so" {
+  tab = open_tab("/")
+  enter(tab, "Least target for Family farmers", each("150", "120"))
+  expect total(tab) == "$8,368.00" and tab.value("Target for Family farmers") == "120"
+  expect not tab.is_visible("Relax the bottleneck") and text(tab, "#trade-off") == ""
+  expect text(tab, "#bottleneck p")
+    == "A least target holds Family farmers at 120, so the pool "
+      + "can’t shrink, and there’s no lower target to suggest or try."
+}

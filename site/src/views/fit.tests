@@ -1,9 +1,9 @@
 import json
-import test_tabs { BrowserTab, css, open_tab }
+import test_tabs { BrowserTab, css, open_blank_tab, open_tab }
 import ../examples { voters }
 import ../helpers {
-  enter, open_study, paper_width, plain_survey, renters_survey, table_rows, text, total,
-  twelve_rare_groups, widest_name,
+  enter, largest_study, open_study, paper_width, plain_survey, renters_survey, table_rows, text,
+  total, twelve_rare_groups, widest_name,
 }
 import ../study { Group, Study }
 
@@ -130,4 +130,18 @@ test "the paper says why there's no fit, and has no budget's panel if nothing is
   enter(tab, "Budget", "1000")
   tab.set_printing(true)
   expect tab.is_visible(css("#budget")) and text(tab, "#fit p").ends_with("$2,062.60.")
+}
+
+test "the largest study's 99,980 plans are all tried, and the cheapest is right to the cent" {
+  set_time_limit(120s)
+  tab = open_blank_tab()
+  tab.store(:local, "study", json.encode(largest_study()))
+  tab.visit("/")
+  tab.type("Budget", "100,000,000")
+  expect text(tab, "#quote .standing b") == "$1,013,131,334,000.00 over"
+
+  // That's 100,000 screened at $1,000, and the same rewards and questions.
+  expect text(tab, "#fit p") == "The lowest total of any allowed plan is $13,441,334,000.00."
+  tab.resize(360, 800)
+  expect not tab.overflows_horizontally(css("html"))
 }

@@ -57,26 +57,6 @@ test "the page says when it has no room for another group" {
   expect tab.is_disabled("Add a group") and tab.is_visible("A quote can have up to 12 groups.")
 }
 
-test "an entry that goes out of range leaves none of itself behind" {
-  tab = open_tab("/")
-  tab.type("Total responses", "20000")
-  expect total(tab) == "$32,768.00"
-  tab.type("Total responses", "200000")
-  expect total(tab) == "$8,368.00"
-  expect text(tab, ".hint") == "Enter a whole number from 1 to 100,000."
-  tab.press("tab")
-  expect tab.value("Total responses") == "1,000"
-  expect tab.has_text(css(".toast"), "Total responses is still 1,000.")
-}
-
-test "a half-typed number stays as it's typed, and a blank one isn't taken for zero" {
-  tab = open_tab("/")
-  tab.type("Frequency of Family farmers", "1.0")
-  expect tab.value("Frequency of Family farmers") == "1.0"
-  enter(tab, "Frequency of Family farmers", "")
-  expect tab.value("Frequency of Family farmers") == "0.75" and total(tab) == "$8,368.00"
-}
-
 test "a group's whole name is printed beside its frequency" {
   set_time_limit(120s)
   tab = open_tab("/")

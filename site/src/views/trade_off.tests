@@ -97,16 +97,6 @@ test "a slider that was below a new least target starts over, though the suggest
   expect text(tab, "#lowered") == "Family farmers from 120 to 60"
 }
 
-test "a least target that holds the bottleneck leaves no suggestion or slider, and says so" {
-  tab = open_tab("/")
-  enter(tab, "Least target for Family farmers", each("150", "120"))
-  expect total(tab) == "$8,368.00" and tab.value("Target for Family farmers") == "120"
-  expect not tab.is_visible("Relax the bottleneck") and text(tab, "#trade-off") == ""
-  expect text(tab, "#bottleneck p")
-    == "A least target holds Family farmers at 120, so the pool "
-      + "can’t shrink, and there’s no lower target to suggest or try."
-}
-
 test "groups that tie each keep their own least target, wherever the slider is" {
   tab = open_study(plain_survey(1000, [
     Group { id: 0, name: "A", target: 100, frequency: 1, least_target: 70 },
