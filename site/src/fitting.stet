@@ -192,7 +192,14 @@ fn fewest_people(study: Study) -> People {
       and every people: People { is_allowed(people, study) == (result <= people <= now) }
   }
 
-  screening.pool_for_the_possible(lowering.to_lowest(study, study.groups))
+  lowest = lowering.to_lowest(study, study.groups)
+
+  // A plan is allowed only if its people would fill every group's lowest target.
+  prove every people: People {
+    if is_allowed(people, study) { screening.fills_study(people, lowest) }
+  }
+
+  screening.pool_for_the_possible(lowest)
 }
 
 proof fn the_terms_price_the_plan(
