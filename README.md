@@ -1,71 +1,101 @@
 # Survey Sample Quote
 
-A page that prices a survey's questions and respondent groups together, and shows which hard-to-find group drives the cost of screening everyone. It runs in the browser, with no server. It's written in Stet, whose pages are experimental, and has been tried only in Chromium.
+This page prices a survey that needs set numbers of responses from groups that are hard to find. It shows which group drives the cost of screening, and what asking for fewer of them would save. It runs in the browser, with no server.
 
-    stet run --watch    # serves the page, and needs Node 22.15 or later
-    stet prove          # proves the claims
-    stet test           # runs the tests, and with --scripts those in test/ too
-    stet release        # writes the site to site/dist
+- A group's **target** is how many of the responses must come from it, and its **frequency** is its share of the population.
+- The **general sample** is the responses that no target reserves. Anyone can fill them.
+- The **pool** is the strangers who have to be screened to get all the responses. Each is checked for every group at once.
+- The **bottleneck** is the group that takes the most people to fill, and so sets the pool's size. To **relax** it is to lower its target.
+- A **block** is a set of questions. It's shown to everyone, or to the groups that you pick, which may include the general sample.
 
-## Using it
+The total pays to screen the pool, to reward each respondent, and to set up each question.
 
-The page opens on an example, whose frequencies and rates are made up. **New** has a blank survey.
+## Pricing a survey
 
-1. Say how many responses you want, and add groups with a target and an expected frequency. The dots and bars show how far into the crowd each search goes.
-2. Add question blocks, and pick who sees each. Every group gets its own interview length and reward.
-3. Read the quote. It names the bottleneck, and what relaxing it would save. A slider tries other targets, and shows what they do to the margin of error. A notice says if more of a group will answer than were priced for its interview, and a warning if you'd pay for responses that see no questions.
-4. Enter a budget to see what's left. If the quote is over, **Fit to the budget** lowers the targets to what it buys. Give a group a least target to keep it from being cut too far.
-5. If clients share the survey, **What each group costs** has each one's bill.
-6. Copy a link, download the quote as CSV, or print. Your work is kept in the browser, and changes can be undone until you reload or edit in another tab. The browser keeps one quote, so **New** and a link both ask before they replace yours.
+The page is written in Stet, and serving it needs Node 22.15 or later. Run this in the project's folder, and open http://127.0.0.1:8080.
+
+    stet run --watch
+
+1. The page opens on an example with made-up figures, "Statewide voter priorities", at **$8,368.00**. It wants 1,000 responses, of which 120 are from Family farmers. They're 0.75% of the population, so the pool is 16,000 and they're the bottleneck. The dots and bars show how far into the pool each group's search goes.
+2. The quote says that relaxing them from 120 to 60 would cut the pool to 8,000 and save $3,272.00. Press **Relax the bottleneck**, and the total is **$5,096.00**. A slider tries other targets, and shows their margin of error.
+3. For your own survey, choose **New** and then **A blank survey**. Enter the responses, add groups and blocks, and pick who sees each block.
+4. Enter a budget to see what's left. If the quote is over, **Fit to the budget** lowers the targets to what it buys.
+5. Copy a link, download the quote as CSV, or print it.
+
+## What's proved and what's only tested
+
+For every survey that the page can open, Stet proves that the pool, the rewards, the total, the suggestion for the bottleneck and the fit to a budget follow the rules below. It proves that no empty interview is paid for without a warning, and that when clients share a survey, their bills and the shared setup add up to the total. It also proves that a saved survey or a link reads back as it was, and that the page asks before it replaces a survey that it takes to be your own work.
+
+The proofs stop at the functions that work out those answers. That the page, the paper and the CSV show them, in the right words and place, is only tested. So are the reserve for bad luck, the margin of error, the equal split of screening among clients, typing, Undo, the browser's storage, telling your work from an untouched example, and that a link is never dropped.
+
+Below, each rule that's proved says so, and names its file in site/src. The others are at most tested, as [Tests](#tests) describes.
 
 ## The rules
 
-The owner has settled these.
+### The price
 
-- A target is a set number. Further members of a group count as the general sample, and are priced for its interview. A notice says when that matters:
-  - A group's expected number is the responses times its frequency, rounded down, but at most its target plus the size of the general sample.
-  - A quote with a price has a notice for a group exactly when that number is above its target, and the group doesn't see just the same blocks as the general sample. Notices come in the groups' order, below the total and the bottleneck, on screen and on paper.
-  - A notice says what raising that one target to that number would add or save, with the other targets as they are. Its button does so, as one step for Undo, and a double click takes only one.
-- Groups are taken not to overlap, and a person fills one target.
-- A quote with a price warns of each group that sees no questions, in the groups' order, and then of the general sample if it has responses and sees none.
-  - A warning names them, and gives their responses and the total of their rewards. It's below the total and the bottleneck, on screen and on paper, and with the CSV's warnings.
-  - A suggestion, slider or fit that would move responses to a general sample that sees no questions says so above its button, with how many responses that sample would then have. So do the suggestion and the fit on paper and in the CSV. They're offered all the same, with the same figures.
-- The total has the expected pool, which often falls a little short. The reserve for being at least 95% sure is beside it, and not in it.
-- The suggestion relaxes groups together only if they tie exactly, since lowering one of those alone saves no screening.
-- A quote may have a budget, from $0.01 to $100,000,000.00, and each group a least target, from 1 to 100,000. Neither changes a total. A blank least target counts as 1, and one at or above the target holds the group where it is. It never raises a target, or stops you from typing a lower one.
-- No fit, suggestion or slider lowers a group to below its least target. The suggestion is for the smallest pool that the bottlenecks' least targets allow. If one holds a bottleneck where it is, there's no suggestion or slider, and the page says why.
-- A quote with a price and a budget says how much is left, or how far over it is. A total equal to the budget is within it. The reserve isn't counted, but the quote says when what's left wouldn't cover it.
-- A quote that's over its budget offers a fit:
-  - The plan for N people gives each group as many as N people are expected to include, rounded down, but no more than its present target. It's priced as any quote is, so its own pool may be under N.
-  - N runs from the number of responses up to the present pool. A plan is allowed unless it lowers a group to below its least target.
-  - The fit is the allowed plan with the largest N whose total is within the budget. A smaller N can cost more. The fit's button sets its targets and nothing else, as one step for Undo, and a double click does no more.
-  - If there's no fit, the quote gives the lowest total of any allowed plan, taking the largest N of equally cheap ones. It names each of that plan's bottlenecks that its least target keeps from going lower.
-- The budget, what's left or over, the fit or why there's none, and any least targets are on paper too.
-- A quote with a price has a table of costs, for the present targets. One with no price has none.
-  - It has a row for each group, in their order, and then one for the general sample if that has any responses.
-  - A row has its screening, its rewards as in the itemized quote, and the setup of any block that it alone sees. None is negative, and its cost is their sum. Its cost per response is to the nearest cent, with a half going up.
-  - Clients share the screening as [How a cost is worked out](#how-a-cost-is-worked-out) says, and an empty general sample doesn't count as seeing a block.
-  - A last row, "Other setup", has the setup of the remaining blocks, unless that's $0.00.
-  - The table doesn't push the total or the bottleneck down the page. It's on paper too, with how a cost is worked out.
-- The CSV is the whole quote. Below its lines and total, it has the title, the responses, the bottleneck and the suggestion, the reserve, the budget and the fit, the least targets, the notices, the warnings, the footer's two assumptions and the costs. Those rows put nothing in the columns of figures, and no title or name can run as a formula.
-- A link, the CSV and the paper all show every client's costs, the budget and the least targets.
-- A link that you open is never dropped without your being asked or told.
-- Every link that Copy link gives opens as the same quote. A link whose code has over 64,000 characters is refused, so if a quote is too large for one, Copy link says so and leaves the clipboard alone.
-- Every allowed figure shows whole in its field, and so do a question's seconds, with touch or a mouse, from 320 pixels up and on paper.
-- From 320 pixels up, the total is in one piece inside the top bar, the bar's buttons are in reach, and the page doesn't scroll sideways.
-- On Letter or A4, either way up, the quote starts on page 1, and no page is empty.
-- A frequency goes in steps of 0.01%, and the browser keeps one quote.
+- Groups are taken not to overlap, so a person fills one target, and everyone who is invited is taken to finish. If the frequencies add up to over 100%, the page still quotes, and warns that the pool may be too small.
+- The pool is the fewest people who cover all the responses and are expected to include every target. Each is charged once, so a group that the pool already fills adds nobody. *Proved in screening.stet and quote.stet.*
+- The bottlenecks are the groups that would fall short with one person fewer. There are none if the pool is no larger than the number of responses. *Proved in screening.stet.*
+- An interview is as long as the blocks that its group, or the general sample, sees. Every response gets one reward, which is the least whole number of cents that meets both the hourly rate and the minimum. *Proved in interview.stet and quote.stet.*
+- Every block is charged for its setup. It's flagged exactly when no respondent sees it, as when it's only for an empty general sample. *Proved in quote.stet.*
+- The itemized quote has one line for the pool, one for each group with its name, target and reward, one for the general sample if there is one, and one for setup. Each is its count times its price, and they add up to the total, which is never negative. *Proved in line_items.stet and quote.stet.*
+- A group is impossible to fill exactly when its frequency is zero. A survey has no price exactly when it has such a group, or its targets add up to more than its responses. *Proved in quote.stet.*
+- The pool is an expected number, and often falls a little short. The **reserve** is the further people to be ready to screen, and their cost, to be at least 95% sure of filling every group. It's beside the total, and not in it.
+- In the picture of the pool, each share is rounded up to whole dots. If they don't all fit, the longest searches lose some, but each group of a priced survey keeps at least one.
 
-## How a cost is worked out
+### Lowering targets
 
-A cost is screening, rewards and setup. The costs and "Other setup" add up to the total. The reserve isn't in them.
+A group may have a **least target**, which is the fewest responses that you'd accept. A blank one counts as 1, and one at or above the target **holds** the group where it is. It never raises a target, or stops you from typing a lower one.
 
-- **Screening.** Each row pays to screen its own respondents. The rest of the pool is screened only because some groups are still short after as many people as there are responses. Each of those further people is split equally among the groups that still need them, as "Need to screen" shows. So the general sample pays for nobody else, and no group pays more than a search of its own would cost.
-- **Odd cents.** The shares are settled from the shortest search up, and each is rounded down, so odd cents fall to the longer searches. Of two that are equally long, the later group is settled last. A share is at most about 3 cents from the exact one.
-- **Rewards** are the row's line in the itemized quote.
-- **Setup** is that of the blocks that no other row sees. A block that several rows see, or none, is in "Other setup". An empty general sample has no row, so it doesn't count as seeing a block.
+- No suggestion, slider or fit changes anything but targets, raises one, or lowers one to below its least target. *Proved in relaxing.stet and fitting.stet.*
+- A priced survey has a suggestion exactly when lower targets that the least targets allow could shrink the pool. It's for the smallest pool that the bottlenecks' least targets allow, and any higher target gives a larger one. *Proved in relaxing.stet.*
+- Relaxing lowers only the bottlenecks, and never grows the pool. Its saving is just what the total falls by. *Proved in relaxing.stet.*
+- A target in the slider's range is given to its group as it is. Groups that tie exactly come down too, since lowering one alone saves no screening, and each keeps every response that the smaller pool can give. *Proved in relaxing.stet.*
+- The slider runs from the least target up to the present one, which the proof about its range assumes.
+- Relaxing moves responses to the general sample. That can cost more if its interview is the longer one, and the page then says so.
+- If a least target holds a bottleneck, there's no suggestion or slider, and the page and the CSV say why.
 
-The example has 1,000 responses, and a pool of 16,000 at $0.40:
+### The budget and the fit
+
+- Entering a budget or a least target changes no target, and nothing in the price. *Proved in changes.stet.*
+- What's left or over is the budget less the total, and a total equal to the budget is within it. *Proved in balance.stet.*
+- The reserve isn't counted, but the quote says when what's left wouldn't cover it.
+
+A **plan** for N people gives each group as many as N people are expected to include, rounded down, up to its present target. N runs from the number of responses up to the present pool. A plan is **allowed** unless it lowers a group to below its least target. It's priced as any quote is, so its own pool may be under N, and a smaller N can cost more.
+
+- There's a fit or a "no fit" exactly when the price is over the budget. The **fit** is the allowed plan with the largest N whose total is within the budget. *Proved in fitting.stet.*
+- "No fit" means that every allowed plan is over. The quote then gives the cheapest, with the largest N of equally cheap ones. It names just that plan's bottlenecks that can't lose a response without going below their least targets. *Proved in fitting.stet and lowering.stet.*
+- So a bottleneck that's down to one response is named even if its least target is blank, and the page says that a blank counts as 1.
+- The fit lists the groups that it lowers, and gives its pool, total, reserve and saving. Its button sets its targets.
+
+### Notices
+
+A target is a set number. Further members of a group count as the general sample, and are priced for its interview, so a **notice** says when that matters. A group's **expected number** is the responses times its frequency, rounded down, but at most its target plus the size of the general sample.
+
+- A priced quote has a notice, in the groups' order, for just the groups whose expected number is above their target and that don't see just the same blocks as the general sample. One with no price has none. *Proved in notices.stet.*
+- A notice's amount is just what raising that one target to that number would add or save, even if that's $0.00. The edit that its button makes sets just that target, and never changes the pool or takes the price away. *Proved in notices.stet.*
+
+### Empty interviews
+
+- A priced quote warns of just the groups that see no questions, in their order, and then of the general sample if it has responses and sees none. That holds even at a reward of $0.00, since those people are still screened. One with no price has no such warning. *Proved in empty_interviews.stet.*
+- The warning names them, and gives their responses and the total of their rewards.
+- A change of targets has a warning exactly when it enlarges a general sample that sees no questions. The warning's number is the sample's new size. *Proved in empty_interviews.stet.*
+- The suggestion, the slider and the fit each give that warning for their own targets, above their button. They're offered all the same, with the same figures.
+
+### What each group costs
+
+If clients share a survey, the table of costs has each one's bill, for the present targets.
+
+- There are costs exactly when there's a price. They have a row for each group, in order, and then one for the general sample if it has responses. An empty one has no row, so it doesn't count as seeing a block. *Proved in costs.stet.*
+- A row's cost is its screening, its rewards as in the itemized quote, and the setup of the blocks that it sees and no other row does. No part is negative. Its cost per response is to the nearest cent, with a half going up. *Proved in costs.stet.*
+- "Other setup" is the rest of the setup, for blocks that several rows see, or none. The rows' screening adds up to the pool's, and their costs and "Other setup" add up to the total, without the reserve. *Proved in costs.stet.*
+- "Other setup" is the last row, and is left out if it's $0.00.
+- Each row pays at least to screen its own respondents, and no group pays more than a search of its own would cost. The general sample, and a group that fills within the number of responses, pay only for their own. *Proved in shares.stet and costs.stet.*
+- Each person who is screened beyond the number of responses is split equally among the groups that still need them, as "Need to screen" shows.
+- Those shares are settled from the shortest search up, and each is rounded down, so odd cents fall to the longer searches. Of two that are equally long, the later group is settled last. A share is at most about 3 cents from the exact one.
+
+The example's pool of 16,000, at $0.40 each, is divided like this.
 
 | People | Who pays | First-time voters | Union members | Young veterans | Family farmers | General sample |
 |-|-|-:|-:|-:|-:|-:|
@@ -76,100 +106,72 @@ The example has 1,000 responses, and a pool of 16,000 at $0.40:
 | 8,001 to 16,000 | One group | | | | 8,000 | |
 | **Screening** | **$6,400.00** | $230.00 | $422.00 | $1,190.00 | $4,398.00 | $160.00 |
 
-## What's proved and what's tested
+### Editing and Undo
 
-A *study* is all that you enter: the title, responses, groups, blocks, rates and budget. These rules are **proved** of the functions that work out its figures. They hold for every *sound* study, in which no two groups or blocks share an id, and no block is shown to a group that isn't there.
+- An edit leaves alone every group and block that it doesn't name, except that a removed group leaves its blocks' audiences. The title, the responses, the rates and the budget change only by their own edits. *Proved in changes.stet.*
+- A new group sees only the blocks for everyone, and removing one doesn't change what the others see. Picking a group for a block changes no other pick, though a block for everyone then goes to that group alone. *Proved in changes.stet.*
+- Changes can be undone until you reload, or edit in another tab. All the typing in a field is one step. So is the button of the suggestion, the fit or a notice, and a double click on one does no more.
 
-| Rule | In site/src |
-|-|-|
-| Screening is one shared pool. It's the fewest people who cover the whole sample and are expected to include every group's target, and each is charged once. Adding a group that the pool already fills adds nobody. | screening.stet, quote.stet |
-| A group's interview is as long as the blocks that it sees. A block for others adds nothing. | interview.stet, quote.stet |
-| A block is flagged as unseen exactly when no respondent sees it, as when it's only for a general sample that's empty. | quote.stet |
-| A group is listed as impossible exactly when its frequency is zero. A study has no price exactly when it has such a group, or its targets add up to more than its responses. | quote.stet |
-| The bottlenecks are the groups that would fall short with one person fewer. There are none if the pool is no larger than the sample. | screening.stet |
-| A reward is the least whole number of cents that meets both the hourly rate and the minimum. Every response gets one reward. | interview.stet, quote.stet |
-| The itemized quote has one screening line, whose count is the pool. Each group has a line with its own name, target and reward. The only other lines are for the general sample, if there is one, and for setup. | line_items.stet |
-| Each line is its count times its price, and the lines add up to the total, which is never negative. | line_items.stet, quote.stet |
-| A study with a price has a suggested target exactly when lower targets that the least targets allow could shrink the pool. The suggestion gives the smallest pool that the present bottlenecks' least targets allow, and any higher target gives a larger one. It needn't give a lower total. | relaxing.stet |
-| Trying a target in the slider's range gives its group just that target. A group that ties with it keeps every response that the smaller pool can give. | relaxing.stet |
-| Relaxing lowers only the bottlenecks' targets, never to below their least targets, and never grows the pool. The saving is just what the total falls by. | relaxing.stet |
-| Entering a budget or a least target changes no target, and nothing in the price. | changes.stet |
-| What's left or over is the budget less the total. There's a fit or a "no fit" exactly when the study has a price that's above its budget. | balance.stet, fitting.stet |
-| A fit is an allowed plan, priced as any quote is. Its total is within the budget, and every allowed plan with a larger N is over it. It changes only targets, raises none, and lowers none to below its least target. | fitting.stet |
-| "No fit" means that every allowed plan is over the budget. The plan that's given is the cheapest, with the largest N of equally cheap ones. The groups that it names are just that plan's bottlenecks that can't lose a response without going below their least targets. | fitting.stet |
-| A study has notices for just the groups that [the rule for notices](#the-rules) gives, in their order and with their expected numbers. One with no price has none. | notices.stet |
-| The edit that a notice's button makes sets that one target to the expected number. It changes the total by just the notice's amount, and never changes the pool or takes the price away. | notices.stet |
-| A quote's warnings of empty interviews are for just its lines of rewards whose respondents see no block, in their order. So no interview of 0 seconds is paid for without one. A study with no price has none. | empty_interviews.stet |
-| A change of targets has a warning exactly when it makes the general sample larger, and that sees no block. The warning's number is the sample's new size. | empty_interviews.stet |
-| A study has costs exactly when it has a price, with a row for each line of rewards, in order. A row has that line's rewards, and the setup of just the blocks that it sees and no other row does. | costs.stet |
-| A row's cost is its three parts added up, and no part is negative. Its cost per response is to the nearest cent, with a half going up. | costs.stet |
-| The rows' screening adds up to the cost of the one pool. With "Other setup", their setup adds up to the quote's, and their costs add up to the total. | costs.stet |
-| A group pays at least to screen its own respondents, and never more than a search of its own would cost. The general sample, and a group that fills within the number of responses, pay only for their own. That the further people are split *equally* is only tested. | shares.stet, costs.stet |
-| Working out the price, its lines, a block's cost, the suggestion, a saving, what's left, the fit's targets and total, the notices, the crowd's dots or the costs never overflows or stops with an error. For the costs, that leaves out running out of stack, though the calls go only 13 deep. | quote.stet, line_items.stet, relaxing.stet, balance.stet, fitting.stet, notices.stet, crowd.stet, shares.stet, costs.stet |
-| A new group sees only the blocks for everyone. Removing a group doesn't change what the others see. Picking a group for a block changes no other pick, though a block for everyone then goes to that group alone. | changes.stet |
-| An edit leaves alone every group and block that it doesn't name, except that a removed group leaves the audiences. The title, the responses, the rates and the budget change only by their own edits. That typing changes just the right field of a group, a block or the rates is only tested. | changes.stet |
-| The examples are sound, and a study stays sound through every edit, relaxing and fit. | study.stet, examples.stet, changes.stet, relaxing.stet, fitting.stet |
-| A saved study or a link is opened only if it's sound, and every sound study reads back as it was saved. | saving.stet |
-| Every link that's made for a study reads back as that study, and Copy link copies nothing else. A study has no link exactly when the link's code would have over 64,000 characters. That typing in the page can't make one so long is only tested. | saving.stet, app.stet |
+### Saving, links and the CSV
 
-It's also proved, in app.stet, that the page opens another study only after it has found no work of yours in the open one, or you've said yes. Telling your work from an untouched example is only tested.
+- The browser keeps one survey. **New** and a link replace it only if the page has found no work of yours in it, or you've said yes. *Proved in app.stet.*
+- A link that you open is never dropped without your being asked or told. After a crash, your work comes back a moment after the page opens, so a link may show briefly before it asks. It also asks if a link in another tab takes its place with no question, but not after what you do yourself there. To tell these apart, the browser keeps a note of which tab saved last.
+- A saved survey or a link opens only if it's [sound](#the-code), and every sound survey reads back as it was saved. **Copy link** copies nothing but a link that reads back as its survey. A survey has no link exactly when the link's code would have over 64,000 characters. *Proved in saving.stet and app.stet.*
+- **Copy link** is for the open survey. If that's too large for a link, it says so and leaves the clipboard alone, though typing can't make one so large. A link that's too long is refused.
+- Older links and saved surveys open with the budget and the least targets blank.
+- The CSV is the whole quote. Below its lines and total, it has the title, the responses, the bottleneck and the suggestion, the reserve, the budget and the fit, the least targets, the notices, the warnings, the two assumptions and, last, the costs and how they're worked out. Those rows put nothing in the columns of figures, and no title or name can run as a formula.
+- A link, the CSV and the paper all show every client's costs, the budget and the least targets.
 
-The proofs stop at those functions. What connects them to the page is **only tested**:
+### On screen and on paper
 
-- That the page shows their answers, and sends each edit to the right row. Page tests read back figures that were worked out by hand.
-- That the open study is always sound, even after Undo or an edit in a second tab. Page tests check it after each event.
-- That the slider offers no target above the present one or below the least, which the proof about trying a target assumes. Also, that the page says why when a least target leaves no slider.
-- The fit's list of lowered groups, its reserve and its saving, and that its button opens the fit's own study as one step. Also, whether what's left is said to cover the reserve.
-- That older links and saved quotes open with the budget and the least targets blank.
-- A notice's wording and its place in the quote, and that its button is one step and ignores a double click's second half.
-- The wording and the place of the warnings of empty interviews, and that the suggestion, the slider and the fit each warn of their own targets.
-- That the table of costs is for the present targets, leaves out an "Other setup" of $0.00, comes after the quote, and isn't cut off on a phone or on paper.
-- The CSV's text: that its figures are the page's, and that no name runs as a formula. No spreadsheet program has been tried.
-- That Copy link is given the open study, and what it says if there's no link.
-- Reading typed numbers, and the browser's storage and address.
-- That a link is never dropped without a word. A script kills Chromium to test that your work comes back and the link then asks, and opens two links at once.
-
-These are **only tested** too:
-
-- On generated studies, against the plain model in model.tests: what each block adds to the total, the headline's figures, and the comparison with separate searches.
-- On generated studies: the reserve, against a plain binomial sum; that relaxing costs more only if the general sample has a longer interview; and that every group of a priced study is in the crowd.
-- On examples: the margin of error, and Undo.
-- From 320 to 1,920 pixels and on paper, with a mouse and with Chromium's emulation of touch, in two fonts: that the widest figures show whole in their fields. On those screens, that the top bar holds the total and its buttons, and that the page doesn't scroll sideways.
-- On paper, at A4's width: that no name or figure is cut off outside the timelines.
-- In Chromium's PDFs of the example and of generated surveys: that the quote starts on page 1, no page is empty, and its lines, notices and warnings are there. No printer has been tried.
-
-## Where the brief was silent
-
-- Everyone who is invited is taken to finish. If the frequencies add up to over 100%, the page still quotes, and warns that the pool may be too small.
-- Responses that no group reserves form the general sample. Anyone can fill those, and they see only the blocks for everyone or for the general sample.
-- Relaxing a target moves those responses to the general sample. If its interview is the longer one, that can cost more, and the page says so.
-- In the picture of the crowd, each share is rounded up to whole dots. If they then don't all fit, the longest searches lose some, but each group of a priced study keeps at least one.
-- A group whose blocks differ from the general sample's but pay the same still has its notice, which says that it would add $0.00.
-- An empty interview has its warning even if the minimum reward is $0.00, since those people are still screened.
-- A blank least target counts as 1 when there's no fit too. So a bottleneck that's down to one response in the cheapest plan is named, and the page says that a blank counts as 1.
-- The budget, the least targets and the fit have a panel of their own, below the groups and apart from the suggestion. What's left or over is also below the total, with a link to the fit. Blank fields there stay off the paper.
-- The CSV also says when a least target leaves no suggestion.
-- The costs have a panel of their own, with a link from the quote. It follows the quote on a phone and on paper, and is below the rates on a wide screen. In the CSV, the costs and how they're worked out are the last rows.
-- Under 384 pixels, the top bar leaves out the page's name. If a total is too long to be beside the bar's buttons, they go on a second line.
-- After a crash, your work comes back a moment after the page opens, so a link may show briefly before it asks. A link also asks if one in another tab takes its place with no question. It doesn't ask again after what you do yourself in another tab. To tell these apart, the browser keeps a note of which tab saved last.
-- A block that nobody sees is still charged for its setup, and is flagged.
-- A study has up to 100,000 responses, 12 groups and 40 blocks of 200 questions. A target is at least 1, and a rate is in US dollars, up to $1,000.
+- Notices and warnings of empty interviews are below the total and the bottleneck.
+- The budget, the least targets and the fit have a panel below the groups, apart from the suggestion. What's left or over is also below the total, with a link to the fit.
+- The costs have a panel too, with a link from the quote, and don't push the total or the bottleneck down. It follows the quote on a phone and on paper, and is below the rates on a wide screen.
+- The paper has the notices, the warnings, the budget, what's left or over, the fit or why there's none, and how a cost is worked out. A blank budget or least target stays off it. The suggestion and the fit keep their warnings on paper and in the CSV.
+- Every allowed figure shows whole in its field, and so do a question's seconds, with touch or a mouse, from 320 pixels up and on paper.
+- From 320 pixels up, the total is in one piece inside the top bar, the bar's buttons are in reach, and the page doesn't scroll sideways. Under 384 pixels the bar leaves out the page's name, and a very long total puts the buttons on a second line.
+- On Letter or A4, either way up, the quote starts on page 1, and no page is empty.
 
 ## Limits
 
+- A survey has up to 100,000 responses, 12 groups and 40 blocks of 200 questions. A target or a least target is from 1 to 100,000, and a frequency goes in steps of 0.01%. A rate is in US dollars, up to $1,000, and a budget is from $0.01 to $100,000,000.00.
 - A notice's button can move responses to a group that sees no questions. The notice doesn't say so, and only that group's own warning shows.
 - Amounts in the billions scroll inside the itemized table on a phone, and the largest are wider than A5 paper.
+- Stet's pages are experimental, and this one has been tried only in Chromium. No real phone, printer or spreadsheet program has been tried.
 
 ## The code
 
-The files at the top of site/src are plain types and functions, apart from current.stet and last_save.stet, which have the state, and app.stet, which lays out the page. The views are in site/src/views, with their styles and page tests. The scripts in test/ drive Chromium themselves, for what a page test can't do: measure text, print to PDF and kill the browser.
+    stet prove             # proves the claims
+    stet test --scripts    # runs the tests, and the scripts in test/
+    stet release           # writes the site to site/dist
 
-The search for a fit tries every distinct plan, since a smaller one can cost more. There are at most 100,000, which adds some 10 to 15 ms to a key in the largest survey, as measured by hand in Chromium.
+The code calls all that you enter a *study*. The proofs hold for every *sound* one, in which no two groups or blocks share an id, and no block is shown to a group that isn't there. It's proved that the examples are sound, and that every edit, relaxing and fit keeps a study so. That it stays so after Undo or a second tab's edit is only tested, after each event of a page test.
+
+It's also proved that working out the price, its lines, a block's cost, the suggestion, a saving, what's left, the fit's targets and total, the notices, the dots or the costs never overflows or stops with an error. For the costs, that leaves out running out of stack, though the calls go only 13 deep.
+
+The views are in site/src/views, with their styles. The files above them are plain types and functions, apart from four:
+
+- app.stet lays out the page, and handles the keys for Undo.
+- current.stet has the open study, and saves it.
+- opening.stet decides when New or a link asks, and when a link opens again.
+- last_save.stet stores the note of which tab saved last.
+
+The advice that the page and the CSV give in the same words is in words.stet. What the suggestion and the fit have in common is in lowering.stet. The search for a fit tries every distinct plan. There are at most 100,000, which adds some 10 to 15 ms to a key in the largest survey, as measured by hand in Chromium.
+
+### Tests
+
+Each .tests file is beside the code that it checks, and helpers.tests has what they share.
+
+- Page tests read back figures that were worked out by hand, and check that each edit reaches the right row and field. At A4's width, they check that no name or figure is cut off outside the timelines.
+- Generated studies are compared with the plain model in model.tests, which calls none of the code that it checks. That covers what each block adds, the headline, the comparison with separate searches, the split of screening, and when relaxing can cost more. They also check the dots, and the reserve against a plain binomial sum. The margin of error and Undo are tested on examples.
+- The scripts in test/ drive Chromium themselves. widths.mjs measures the fields and the top bar from 320 to 1,920 pixels, with a mouse and emulated touch, in two fonts. paper.mjs prints the example and generated surveys to PDF, and reads them back. links.mjs kills the browser, and opens two links at once.
+
+### Stet's parts
 
 The page uses Stet's look, data table, undo history, menus, dialog, toasts, tooltips, shortcuts and icons. It leaves out five parts that might have fitted:
 
 - `MultiSelect`, since a block has few possible audiences, and toggles also show who *doesn't* see it.
-- The shortcuts' `Listener`, since it leaves Ctrl+Z in a field to the browser. Here those keys use the page's history everywhere, and all the typing in a field is one step.
+- The shortcuts' `Listener`, since it leaves Ctrl+Z in a field to the browser. Here those keys use the page's history everywhere.
 - extra/sortable, since no order changes the price.
 - The data table's cards, for the costs on a phone, since they put each figure on a line of its own with no label. The table is restyled instead.
 - The data table's `grid`, for editing groups and blocks. Their rows are small forms that change the quote at each key, with a bar or toggles across the whole row.
