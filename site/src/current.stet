@@ -54,11 +54,10 @@ pub live lever = @suggestion?.lever
 // Each way of getting a study is proved to keep this. Page tests check that there's no other way.
 tested claim saving.has_sound_ids(@study)
 
-// A change is made to the newest saved study, which may be another tab's. A whole one overwrites
-// it.
+// A change is made to the newest saved study, even another tab's. A whole study overwrites that.
 type Update = change(Change) | whole(Study)
 
-// Every save comes through here. Its note goes first, so that any tab that hears of it finds that.
+// Every save comes through here. The note goes first, so it's there when another tab hears.
 fn save(take update: Update, saver: Saver = :analyst) {
   last_save.leave_note(saver)
   match take update {

@@ -84,7 +84,10 @@ pub fn no_suggestion(held: [Group]) -> Text {
 pub fn no_fit(cheapest: Plan) -> Text {
   named = lowering.bottlenecks_at_lowest(cheapest.study)
   var said = "The lowest total of any allowed plan is {money(cheapest.quote.total)}."
-  if not named.is_empty() { said += " {at_lowest(named)}, so that plan’s pool can’t shrink." }
+  if not named.is_empty() {
+    said += " {at_lowest(named)}, so that plan’s pool can’t shrink."
+  }
+
   if named.any(group => not group.is_held()) { said += " A blank least target counts as 1." }
   said
 }
